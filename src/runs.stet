@@ -14,10 +14,83 @@ pub type Run = dead(count: Positive) | live(feeder: Text, numbers: Span)
 
 pub fn Span.size(self) -> Positive { @last - @first + 1 }
 
+// The run of a single pair, which is dead if it has no line.
+pub fn Run.of_one(line: FeederPair?) -> Run {
+  some(FeederPair { feeder, number }) = line else return :dead(1)
+  :live(feeder, Span { first: number, last: number })
+}
+
 pub fn Run.size(self) -> Positive {
   match self {
     :dead(count) => count
     :live(_, numbers) => numbers.size()
+  }
+}
+
+// What the run's pair at `place` carries, counting from 1. It's none if that pair is dead, or isn't
+// in the run.
+pub spec fn Run.carried(self, place: Int) -> FeederPair? {
+  :live(feeder, numbers) = self else return none
+  number = numbers.first + place - 1
+  if numbers.first <= number <= numbers.last { FeederPair { feeder, number } } else { none }
+}
+
+pub spec fn Run.has(self, line: FeederPair) -> Bool {
+  self is :live(feeder, numbers)
+    and feeder == line.feeder
+    and numbers.first <= line.number <= numbers.last
+}
+
+// Where a feeder pair is in a run that has it, counting from 1.
+pub fn Run.place_of(self, line: FeederPair) -> Positive {
+  proved require @has(line)
+  claim @carried(result) == line
+
+  :live(_, numbers) = self else panic("a dead run has no feeder pairs")
+  line.number - numbers.first + 1
+}
+
+// Returns a feeder pair that both runs carry, if there is one.
+pub fn Run.shared_with(self, other: Run) -> FeederPair? {
+  claim if result is some(line) { @has(line) and other.has(line) }
+  claim if result is none {
+    every line: FeederPair { not (@has(line) and other.has(line)) }
+  }
+
+  (:live(feeder, ours), :live(other_feeder, theirs)) = (self, other) else return none
+  number = max(ours.first, theirs.first)
+  if number > min(ours.last, theirs.last) or feeder != other_feeder { return none }
+  FeederPair { feeder, number }
+}
+
+// Rule 3, in the spec's words.
+pub spec fn may_merge(earlier: Run, later: Run) -> Bool {
+  match (earlier, later) {
+    (:dead(_), :dead(_)) => true
+    (:live(a, a_numbers), :live(b, b_numbers)) => a == b and b_numbers.first == a_numbers.last + 1
+    else => false
+  }
+}
+
+// Returns one run in place of this one and the next, if they may merge.
+pub fn Run.merged_with(self, next: Run) -> Run? {
+  claim (result is not none) == may_merge(self, next)
+
+  // A merge never changes what a pair carries.
+  claim if result is some(merged) {
+    merged.size() == @size() + next.size() and every place: Int {
+      merged.carried(place)
+        == if place <= @size() { @carried(place) } else { next.carried(place - @size()) }
+    }
+  }
+
+  match (self, next) {
+    (:dead(ours), :dead(theirs)) => Run.dead(ours + theirs)
+    (:live(feeder, ours), :live(next_feeder, theirs)) => {
+      if theirs.first - 1 != ours.last or feeder != next_feeder { return none }
+      Run.live(feeder, Span { first: ours.first, last: theirs.last })
+    }
+    else => none
   }
 }
 

@@ -1,0 +1,175 @@
+// A cable, and what each of its pairs carries. Only this module can make or change one, so its
+// claims hold for every label that the program prints.
+import ./runs { FeederPair, Positive, Run, may_merge }
+
+pub spec fn total(label: [Run]) -> Int {
+  claim result >= 0
+
+  label.sum(run => run.size())
+}
+
+// What a label means: the feeder pair that it puts on the cable's pair with this number.
+pub spec fn carried_by(label: [Run], pair: Int) -> FeederPair? {
+  claim if result is not none { 1 <= pair <= total(label) }
+
+  last = label.last() else return none
+  earlier = label[..label.size - 1]
+  if pair <= total(earlier) {
+    carried_by(earlier, pair)
+  } else {
+    last.carried(pair - total(earlier))
+  }
+}
+
+pub spec fn has_no_repeat(label: [Run]) -> Bool {
+  every a: Int, b: Int {
+    if carried_by(label, a) is not none and carried_by(label, a) == carried_by(label, b) { a == b }
+  }
+}
+
+spec fn is_merged(label: [Run]) -> Bool {
+  every i in 1..label.size { not may_merge(label[i - 1], label[i]) }
+}
+
+pub type Cable { pub readonly size: Positive, pub readonly label: List<Run> }
+  claim total(@label) == @size
+  claim has_no_repeat(@label)
+  claim is_merged(@label)
+
+pub type Mismatch = wrong_total(listed: i128, size: Int) | repeated(line: FeederPair)
+
+pub Mismatch is Shown {
+  fn text(self) -> Text {
+    match self {
+      :wrong_total(listed, size) =>
+        "the label's runs add up to {listed}, but the cable's size is {size}"
+      :repeated(line) => "the label has feeder pair {line} twice"
+    }
+  }
+}
+
+// Adds a run to the end of a label, merging it with the last one if it may.
+fn append(edit label: List<Run>, take run: Run) {
+  claim total(label) == total(old label) + run.size()
+  claim if is_merged(old label) { is_merged(label) }
+  claim every pair: Int {
+    carried_by(label, pair)
+      == if pair <= total(old label) {
+        carried_by(old label, pair)
+      } else {
+        run.carried(pair - total(old label))
+      }
+  }
+
+  if label.last()?.merged_with(run) is some(merged) {
+    label[label.size - 1] = merged
+  } else {
+    label.push(run)
+  }
+}
+
+// A feeder pair that a cable carries, and the number of the cable's pair that carries it.
+data Sighting { line: FeederPair, pair: Positive }
+
+// Looks in a label for any of the feeder pairs in `wanted`.
+fn search(label: [Run], wanted: Run) -> Sighting? {
+  claim if result is some(found) {
+    wanted.has(found.line) and carried_by(label, found.pair) == found.line
+  }
+
+  claim if result is none {
+    every pair: Int {
+      if carried_by(label, pair) is some(line) { not wanted.has(line) }
+    }
+  }
+
+  var passed = 0
+  for at, run in label {
+    invariant passed == total(label[..at])
+    invariant every pair: Int {
+      if carried_by(label[..at], pair) is some(line) { not wanted.has(line) }
+    }
+
+    if run.shared_with(wanted) is some(line) {
+      proof later_runs_change_nothing(label, at + 1)
+      return Sighting { line, pair: passed + run.place_of(line) }
+    }
+
+    passed += run.size()
+  }
+
+  none
+}
+
+proof fn later_runs_change_nothing(label: [Run], kept: Int) {
+  require 0 <= kept <= label.size
+  claim total(label[..kept]) <= total(label)
+  claim every pair: Int {
+    if pair <= total(label[..kept]) { carried_by(label, pair) == carried_by(label[..kept], pair) }
+  }
+
+  if kept < label.size { later_runs_change_nothing(label[..label.size - 1], kept) }
+}
+
+pub fn Cable.new(size: Positive, written: [Run]) -> Cable {
+  claim succeeds == (total(written) == size and has_no_repeat(written))
+  claim if succeeds {
+    result.size == size and every pair: Int { result.carried(pair) == carried_by(written, pair) }
+  }
+
+  listed = written.sum(run => i128(run.size()))
+  if listed != size { fail Mismatch.wrong_total(listed, size) }
+
+  var label = List<Run>()
+  for at, run in written {
+    invariant total(label) == total(written[..at]) and is_merged(label) and has_no_repeat(label)
+    invariant every pair: Int { carried_by(label, pair) == carried_by(written[..at], pair) }
+
+    if search(label, run) is some(found) {
+      // The repeat is real: the written label has this feeder pair here too.
+      spec again = total(label) + run.place_of(found.line)
+      proof later_runs_change_nothing(written, at)
+      proof later_runs_change_nothing(written, at + 1)
+      prove carried_by(written, found.pair) == found.line
+      prove carried_by(written, again) == found.line and found.pair < again <= size
+      fail Mismatch.repeated(found.line)
+    }
+
+    append(edit label, run)
+  }
+
+  Cable { size, label }
+}
+
+pub spec fn Cable.carried(self, pair: Int) -> FeederPair? { carried_by(@label, pair) }
+
+// Returns the number of the cable's pair that carries a feeder pair.
+pub fn Cable.find(self, line: FeederPair) -> Positive? {
+  claim if result is some(pair) { pair <= @size and @carried(pair) == line }
+  claim if result is none {
+    every pair: Int { @carried(pair) != line }
+  }
+
+  search(@label, Run.of_one(line))?.pair
+}
+
+// Returns the feeder pair that one of the cable's pairs carries, or none if it's dead.
+pub fn Cable.line_on(self, pair: Positive) -> FeederPair? {
+  require pair <= @size
+  claim result == @carried(pair)
+
+  var passed = 0
+  for at, run in @label {
+    invariant passed == total(@label[..at]) and passed < pair
+
+    if pair - passed <= run.size() {
+      proof later_runs_change_nothing(@label, at + 1)
+      :live(feeder, numbers) = run else return none
+      return FeederPair { feeder, number: numbers.first + (pair - passed - 1) }
+    }
+
+    passed += run.size()
+  }
+
+  panic("a cable's runs add up to its size")
+}

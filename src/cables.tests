@@ -1,0 +1,57 @@
+import ./labels
+import ./runs { Span }
+
+const largest = Int.max_value()
+
+fn cable_of(size: Positive, label: Str) -> Cable { Cable(size, labels.parse(label)) }
+fn line_of(feeder: Str, number: Positive) -> FeederPair { FeederPair { feeder, number } }
+
+test "decodes the spec's label in both directions" {
+  cable = cable_of(100, "12,101-150;DEAD,25;7,1-25")
+  (pair, line) = each(
+    (1, line_of("12", 101)),
+    (50, line_of("12", 150)),
+    (76, line_of("7", 1)),
+    (100, line_of("7", 25)),
+  )
+
+  expect cable.line_on(pair) == line
+  expect cable.find(line) == pair
+}
+
+test "dead pairs carry nothing, and other feeder pairs aren't found" {
+  cable = cable_of(100, "12,101-150;DEAD,25;7,1-25")
+  expect cable.line_on(each(51, 75)) is none
+  expect cable.find(each(line_of("12", 100), line_of("12", 151), line_of("7", 101))) is none
+}
+
+test "the runs have to add up to the size" {
+  size = each(99, 101)
+  expect cable_of(size, "12,101-150;DEAD,25;7,1-25") fails Mismatch.wrong_total(100, size)
+}
+
+test "a total that would wrap around to the size is refused" {
+  expect cable_of(1, "DEAD,{largest};DEAD,{largest};DEAD,3") fails Mismatch.wrong_total(_, 1)
+}
+
+test "a feeder pair can't be listed twice, however it's spelled" {
+  label = each("7,1-5;DEAD,1;7,5-8", "7,5-8;DEAD,1;07,1-5", "7,5;7,1-9")
+  expect cable_of(10, label) fails Mismatch.repeated(line_of("7", 5))
+}
+
+test "dead runs merge, and so do runs that continue a feeder's numbering" {
+  cable = cable_of(20, "DEAD,2;DEAD,3;7,1-5;7,6-10;7,11-15")
+  expect labels.format(cable.label) == "DEAD,5;7,1-15"
+}
+
+test "other neighbors stay apart" {
+  label = each("7,1-5;8,6-10", "7,1-5;7,7-11", "7,6-10;7,1-5", "7,1-4;DEAD,1;7,5-9")
+  expect labels.format(cable_of(10, label).label) == label
+}
+
+test "the largest numbers don't overflow" {
+  cable = cable_of(largest, "7,{largest};7,1-{largest - 1}")
+  expect cable.find(line_of("7", largest - 1)) == largest
+  expect cable.line_on(1) == line_of("7", largest)
+  expect cable.line_on(largest) == line_of("7", largest - 1)
+}
