@@ -1,0 +1,133 @@
+// Color tables, and where a crew finds each of a cable's pairs.
+import unicode
+import ./runs { Positive }
+
+pub const pairs_per_bundle = 25
+
+const standard_text: Str = embed "standard-colors.txt"
+
+type Colors = List<Text>
+  where every i in 0..it.size {
+    every j in 0..i { it[i] != it[j] }
+  }
+
+pub type ColorTable { pairs: Colors, bundles: Colors, super_bundles: Colors }
+  where pairs.size == pairs_per_bundle and bundles.size > 0
+
+table Section   | heading: Str {
+  pairs         | "[pairs]"
+  bundles       | "[bundles]"
+  super_bundles | "[super-bundles]"
+}
+
+pub type BadTable =
+  | no_heading(line: Int)
+  | unprintable(line: Int)
+  | repeated(line: Int, color: Text)
+  | wrong_pair_count(Int)
+  | no_bundles
+
+pub BadTable is Shown {
+  fn text(self) -> Text {
+    match self {
+      :no_heading(line) => "line {line}: expected [pairs], [bundles] or [super-bundles]"
+      :unprintable(line) => "line {line}: a color can't have a tab or another control character"
+      :repeated(line, color) => "line {line}: {color} is in this section twice"
+      :wrong_pair_count(count) => "[pairs] needs {pairs_per_bundle} lines, but has {count}"
+      :no_bundles => "[bundles] needs at least one line"
+    }
+  }
+}
+
+pub fn parse(text: Str) -> ColorTable {
+  var listed = Map<Section, List<Text>>(), seen = Set<(Section, Text)>()
+  var current: Section? = none
+
+  // Some editors begin a file with a byte-order mark.
+  for index, written in text.trim_prefix("\u{feff}").lines() {
+    line = index + 1
+    entry = unicode.trim(written)
+    if entry.is_empty() or entry.starts_with("#") { continue }
+
+    if entry.starts_with("[") {
+      named = Section.all.first_where(section => entry.equals_no_case_ascii(section.heading))
+      current = named else fail BadTable.no_heading(line)
+      continue
+    }
+
+    section = current else fail BadTable.no_heading(line)
+    if entry.chars.any(char => char.is_unsafe_to_print()) { fail BadTable.unprintable(line) }
+    key = unicode.name_key(entry).replace(" ", "")
+    if not seen.add((section, key)) { fail BadTable.repeated(line, entry) }
+    listed.get_or_insert(section, []).push(entry)
+  }
+
+  pairs = listed.swap_remove(:pairs) else []
+  if pairs.size != pairs_per_bundle { fail BadTable.wrong_pair_count(pairs.size) }
+  bundles = listed.swap_remove(:bundles) else fail BadTable.no_bundles
+  ColorTable { pairs, bundles, super_bundles: listed.swap_remove(:super_bundles) else [] }
+}
+
+pub fn standard() -> ColorTable {
+  parse(standard_text) catch mistake { panic("the built-in color table is wrong: {mistake}") }
+}
+
+// A super-bundle that's past the end of the table's list has only its number. Starting that list
+// again would give two pairs the same colors all the way through.
+pub data SuperBundle { number: Positive, color: Text? }
+
+// Bundles are numbered through the whole cable. `super_bundle` is none in a cable that's too small
+// for the bundles' colors to repeat.
+pub data Bundle { super_bundle: SuperBundle?, number: Positive, color: Text }
+
+pub data Place { bundle: Bundle, wires: Text }
+
+pub fn ColorTable.place_of(self, pair: Positive, cable_size: Positive) -> Place {
+  claim (result.bundle.number - 1) * 25 < pair <= result.bundle.number * 25
+  claim result.wires == @pairs[pair - (result.bundle.number - 1) * 25 - 1]
+  claim result.bundle.color == @bundles[(result.bundle.number - 1) % @bundles.size]
+
+  bundles_before = (pair - 1) / pairs_per_bundle
+  super_bundles_before = bundles_before / @bundles.size
+  super_bundle: SuperBundle? = if cable_size > @bundles.size * pairs_per_bundle {
+    SuperBundle {
+      number: super_bundles_before + 1,
+      color: @super_bundles.get(super_bundles_before),
+    }
+  } else {
+    none
+  }
+
+  color = @bundles[bundles_before % @bundles.size]
+  Place {
+    bundle: Bundle { super_bundle, number: bundles_before + 1, color },
+    wires: @pairs[(pair - 1) % pairs_per_bundle],
+  }
+}
+
+// Whether a crew could confuse two places. They go by colors, and only count where there's none.
+pub spec fn look_alike(a: Place, b: Place) -> Bool {
+  a.wires == b.wires
+    and a.bundle.color == b.bundle.color
+    and match (a.bundle.super_bundle, b.bundle.super_bundle) {
+      (some(x), some(y)) => x.color == y.color and (x.color is not none or x.number == y.number)
+      else => true
+    }
+}
+
+pub proof fn no_two_pairs_look_alike(colors: ColorTable, size: Positive, a: Positive, b: Positive) {
+  require a < b <= size
+  claim not look_alike(colors.place_of(a, size), colors.place_of(b, size))
+}
+
+pub Bundle is Shown {
+  fn text(self) -> Text {
+    own = "bundle {@number} ({@color})"
+    outer = @super_bundle else return own
+    "super-bundle {outer.number} ({outer.color else "color not in the table"}), {own}"
+  }
+}
+
+pub Place is Shown {
+  fn text(self) -> Text { "{@bundle}, wires {@wires}" }
+}

@@ -1,0 +1,48 @@
+fn described(pair: Positive, size: Positive) -> Text { "{standard().place_of(pair, size)}" }
+
+fn pair_lines(count: Int) -> Text { List.filled_by(count, i => "color {i + 1}\n").join("") }
+
+expect described(1, 6) == "bundle 1 (White/Blue), wires White/Blue"
+expect described(25, 100) == "bundle 1 (White/Blue), wires Violet/Slate"
+expect described(26, 100) == "bundle 2 (White/Orange), wires White/Blue"
+expect described(142, 200) == "bundle 6 (Red/Blue), wires Yellow/Orange"
+expect described(600, 600) == "bundle 24 (Violet/Brown), wires Violet/Slate"
+
+test "past 600 pairs, the bundles' colors start again in a new super-bundle" {
+  expect described(600, 601)
+    == "super-bundle 1 (White), bundle 24 (Violet/Brown), wires Violet/Slate"
+  expect described(601, 601) == "super-bundle 2 (Red), bundle 25 (White/Blue), wires White/Blue"
+  expect described(3000, 3600)
+    == "super-bundle 5 (Violet), bundle 120 (Violet/Brown), wires Violet/Slate"
+  expect described(3001, 3600)
+    == "super-bundle 6 (color not in the table), bundle 121 (White/Blue), wires White/Blue"
+}
+
+test "the built-in table is the 25-pair color code" {
+  tips = ["White", "Red", "Black", "Yellow", "Violet"]
+  rings = ["Blue", "Orange", "Green", "Brown", "Slate"]
+  code = List.filled_by(25, i => "{tips[i / 5]}/{rings[i % 5]}")
+  colors = standard()
+  expect colors.pairs == code
+  expect colors.bundles == code[..24]
+  expect colors.super_bundles.join(" ") == tips.join(" ")
+}
+
+test "reads a table that was saved on Windows, with its sections in another order" {
+  text = "\u{feff}[Bundles]\n  Grün \n# a comment\n\nRot\n[pairs]\n{pair_lines(25)}"
+  colors = parse(text.replace("\n", "\r\n"))
+  expect "{colors.place_of(2, 50)}" == "bundle 1 (Grün), wires color 2"
+  expect "{colors.place_of(100, 100)}"
+    == "super-bundle 2 (color not in the table), bundle 4 (Rot), wires color 25"
+}
+
+test "a table needs exactly 25 pairs, and a bundle" {
+  count = each(0, 24, 26)
+  expect parse("[pairs]\n{pair_lines(count)}[bundles]\nBlue") fails BadTable.wrong_pair_count(count)
+  expect parse("[pairs]\n{pair_lines(25)}[bundles]\n") fails BadTable.no_bundles
+}
+
+expect parse("\nBlue") fails BadTable.no_heading(2)
+expect parse("[pairs]\n[binders]") fails BadTable.no_heading(2)
+expect parse("[pairs]\nBlue\u{1b}[2J") fails BadTable.unprintable(2)
+expect parse("[pairs]\nRed/Blue\nred / blue") fails BadTable.repeated(3, "red / blue")
