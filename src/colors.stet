@@ -72,6 +72,11 @@ pub fn standard() -> ColorTable {
   parse(standard_text) catch mistake { panic("the built-in color table is wrong: {mistake}") }
 }
 
+// How many columns of a terminal the longest name for a pair's wires takes.
+pub fn ColorTable.widest_wires(self) -> Int {
+  @pairs.map(wires => unicode.display_width(wires)).max() else panic("a table has 25 pairs")
+}
+
 // A super-bundle that's past the end of the table's list has only its number. Starting that list
 // again would give two pairs the same colors all the way through.
 pub data SuperBundle { number: Positive, color: Text? }

@@ -1,8 +1,8 @@
 // Reads and writes count labels, such as 12,101-150;DEAD,25;7,1-25. This is only their spelling.
 // Whether a label suits a cable is decided in cables.stet.
-import ./runs { Positive, Run, Span }
+import ./runs { FeederPair, Positive, Run, Span }
 
-const dead_word = "DEAD"
+pub const dead_word = "DEAD"
 
 pub table Mistake | advice: Str {
   not_a_run       | "expected FEEDER,FIRST-LAST or DEAD,COUNT"
@@ -55,6 +55,13 @@ pub fn parse_run(text: Str) -> Run {
   if feeder != dead_word { return :live(feeder, parse_span(numbers)) }
   count = parse_number(numbers) catch :bad_number { fail Mistake.bad_count }
   :dead(count)
+}
+
+// Reads one feeder pair, such as "12,117".
+pub fn parse_feeder_pair(text: Str) -> FeederPair? {
+  run = parse_run(text) catch _ { return none }
+  :live(feeder, numbers) = run else return none
+  if numbers.size() == 1 { FeederPair { feeder, number: numbers.first } } else { none }
 }
 
 pub fn parse(label: Str) -> List<Run> {

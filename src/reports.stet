@@ -1,0 +1,26 @@
+// What the commands print. A long report is handed over a line at a time, and never held whole.
+import unicode
+import ./cables { Cable }
+import ./colors { ColorTable, pairs_per_bundle }
+import ./labels
+import ./runs { Positive }
+
+pub fn location(cable: Cable, color_table: ColorTable, pair: Positive) -> Text {
+  "pair {pair}: {color_table.place_of(pair, cable.size)}"
+}
+
+// Lists every pair under its bundle, with its wires' colors and what it carries.
+pub fn list_pairs<E>(cable: Cable, color_table: ColorTable, print: fn(Str) fails E) {
+  print("Label: {labels.format(cable.label)}")
+
+  number_width = "{cable.size}".size
+  wires_width = color_table.widest_wires()
+  for pair in 1..=cable.size {
+    place = color_table.place_of(pair, cable.size)
+    if (pair - 1) % pairs_per_bundle == 0 { print("\n{place.bundle}") }
+
+    number = "{pair}".pad_start(number_width)
+    carried = if cable.line_on(pair) is some(line) { "{line}" } else { labels.dead_word }
+    print("  {number}  {unicode.pad_end(place.wires, wires_width)}  {carried}")
+  }
+}
