@@ -173,3 +173,46 @@ pub fn Cable.line_on(self, pair: Positive) -> FeederPair? {
 
   panic("a cable's runs add up to its size")
 }
+
+// Returns the label with one pair changed, which may split a run or let its neighbors merge.
+fn relabeled(label: [Run], pair: Positive, line: FeederPair?) -> List<Run> {
+  claim total(result) == total(label) and is_merged(result)
+  claim every other: Int {
+    carried_by(result, other)
+      == if other == pair and pair <= total(label) { line } else { carried_by(label, other) }
+  }
+
+  var rewritten = List<Run>(), passed = 0
+  for at, run in label {
+    invariant passed == total(label[..at]) and passed == total(rewritten) and is_merged(rewritten)
+    invariant every other: Int {
+      carried_by(rewritten, other)
+        == if other == pair and pair <= passed { line } else { carried_by(label[..at], other) }
+    }
+
+    place = pair - passed
+    if 1 <= place <= run.size() {
+      if place > 1 { append(edit rewritten, run.part(0, place - 1)) }
+      append(edit rewritten, Run.of_one(line))
+      if place < run.size() { append(edit rewritten, run.part(place, run.size() - place)) }
+    } else {
+      append(edit rewritten, run)
+    }
+
+    passed += run.size()
+  }
+
+  rewritten
+}
+
+// Makes one pair carry `line`, or go dead if that's none.
+pub fn Cable.set(edit self, pair: Positive, line: FeederPair?) {
+  proved require pair <= @size
+  proved require line is none or every other: Int { @carried(other) != line }
+  claim @size == old @size
+  claim every other: Int {
+    @carried(other) == if other == pair { line } else { (old self).carried(other) }
+  }
+
+  @label = relabeled(@label, pair, line)
+}

@@ -55,3 +55,17 @@ test "the largest numbers don't overflow" {
   expect cable.line_on(1) == line_of("7", largest)
   expect cable.line_on(largest) == line_of("7", largest - 1)
 }
+
+test "cutting a pair dead splits its run, and restoring it merges the run again" {
+  var cable = cable_of(10, "DEAD,2;7,1-5;DEAD,3")
+  (pair, number, label) = each(
+    (3, 1, "DEAD,3;7,2-5;DEAD,3"),
+    (5, 3, "DEAD,2;7,1-2;DEAD,1;7,4-5;DEAD,3"),
+    (7, 5, "DEAD,2;7,1-4;DEAD,4"),
+  )
+
+  cable.set(pair, none)
+  expect labels.format(cable.label) == label
+  cable.set(pair, line_of("7", number))
+  expect labels.format(cable.label) == "DEAD,2;7,1-5;DEAD,3"
+}

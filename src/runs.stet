@@ -50,6 +50,19 @@ pub fn Run.place_of(self, line: FeederPair) -> Positive {
   line.number - numbers.first + 1
 }
 
+// The `count` pairs of this run that follow its first `skipped`.
+pub fn Run.part(self, skipped: Int, count: Positive) -> Run {
+  require 0 <= skipped <= @size() - count
+  claim result.size() == count
+  claim every place: Int {
+    result.carried(place) == if 1 <= place <= count { @carried(skipped + place) } else { none }
+  }
+
+  :live(feeder, numbers) = self else return :dead(count)
+  first = numbers.first + skipped
+  :live(feeder, Span { first, last: first + (count - 1) })
+}
+
 // Returns a feeder pair that both runs carry, if there is one.
 pub fn Run.shared_with(self, other: Run) -> FeederPair? {
   claim if result is some(line) { @has(line) and other.has(line) }
