@@ -1,0 +1,129 @@
+// A splicing job: its work list, and the cable that the list leaves. The cable only changes along
+// with a step in the list, so the two can't disagree.
+import ./cables { Cable }
+import ./runs { FeederPair, Positive }
+
+pub type Step =
+  | cut(line: FeederPair, from: Positive)
+  | connect(line: FeederPair, to: Positive)
+  | move(line: FeederPair, from: Positive, to: Positive)
+
+// What a pair carries once a crew has followed the steps.
+pub spec fn carried_after(cable: Cable, steps: [Step], pair: Int) -> FeederPair? {
+  step = steps.last() else return cable.carried(pair)
+  had = carried_after(cable, steps[..steps.size - 1], pair)
+  match step {
+    :cut(_, from) => if pair == from { none } else { had }
+    :connect(line, to) => if pair == to { line } else { had }
+    :move(line, from, to) => if pair == to { line } else if pair == from { none } else { had }
+  }
+}
+
+// At each step, the crew finds the line where the step says it is, and connects to a dead pair.
+pub spec fn is_safe(cable: Cable, steps: [Step]) -> Bool {
+  step = steps.last() else return true
+  done = steps[..steps.size - 1]
+  is_safe(cable, done) and match step {
+    :cut(line, from) => carried_after(cable, done, from) == line
+    :connect(_, to) => to <= cable.size and carried_after(cable, done, to) is none
+    :move(line, from, to) => carried_after(cable, done, from) == line
+      and to <= cable.size
+      and carried_after(cable, done, to) is none
+  }
+}
+
+pub type Job {
+  pub readonly before: Cable,
+  pub readonly steps: List<Step>,
+  pub readonly after: Cable,
+}
+  claim @after.size == @before.size
+  claim every pair: Int { @after.carried(pair) == carried_after(@before, @steps, pair) }
+  claim is_safe(@before, @steps)
+
+pub type Refusal =
+  | past_the_end(size: Positive)
+  | already_dead(pair: Positive)
+  | in_use(pair: Positive, line: FeederPair)
+  | already_carried(pair: Positive, line: FeederPair)
+
+pub Refusal is Shown {
+  fn text(self) -> Text {
+    match self {
+      :past_the_end(size) => "the cable ends at pair {size}"
+      :already_dead(pair) => "pair {pair} is dead"
+      :in_use(pair, line) => "pair {pair} is in use by {line}"
+      :already_carried(pair, line) => "{line} is already on pair {pair}"
+    }
+  }
+}
+
+pub fn Job.new(cable: Cable) -> Job {
+  claim result.before == cable and result.after == cable and result.steps.is_empty()
+
+  Job { before: cable, steps: [], after: cable }
+}
+
+fn Job.line_to_lift(self, pair: Positive) -> FeederPair {
+  @after.line_on(pair) else fail Refusal.already_dead(pair)
+}
+
+fn Job.check_is_free(self, pair: Positive) {
+  if @after.line_on(pair) is some(line) { fail Refusal.in_use(pair, line) }
+}
+
+pub fn Job.cut(edit self, from: Positive) {
+  require from <= @after.size
+  claim @before == old @before
+  claim succeeds == ((old @after).carried(from) is not none)
+  claim if succeeds {
+    every pair: Int {
+      @after.carried(pair) == if pair == from { none } else { (old @after).carried(pair) }
+    }
+  }
+
+  line = @line_to_lift(from)
+  @after.set(from, none)
+  @steps.push(:cut(line, from))
+}
+
+pub fn Job.connect(edit self, line: FeederPair, to: Positive) {
+  require to <= @after.size
+  claim @before == old @before
+  claim succeeds
+    == ((old @after).carried(to) is none and every pair: Int { (old @after).carried(pair) != line })
+  claim if succeeds {
+    every pair: Int {
+      @after.carried(pair) == if pair == to { line } else { (old @after).carried(pair) }
+    }
+  }
+
+  @check_is_free(to)
+  if @after.find(line) is some(pair) { fail Refusal.already_carried(pair, line) }
+  @after.set(to, line)
+  @steps.push(:connect(line, to))
+}
+
+pub fn Job.move(edit self, from: Positive, to: Positive) {
+  require from <= @after.size and to <= @after.size
+  claim @before == old @before
+  claim succeeds == ((old @after).carried(from) is not none and (old @after).carried(to) is none)
+  claim if succeeds {
+    every pair: Int {
+      @after.carried(pair)
+        == if pair == to {
+          (old @after).carried(from)
+        } else if pair == from {
+          none
+        } else {
+          (old @after).carried(pair)
+        }
+    }
+  }
+
+  line = @line_to_lift(from)
+  @check_is_free(to)
+  @after.set(from, none)
+  @after.set(to, line)
+  @steps.push(:move(line, from, to))
+}
