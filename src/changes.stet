@@ -1,0 +1,150 @@
+// The splice changes that a crew asks for, and how each becomes steps in a work list.
+import ./cables { Cable }
+import ./jobs { Job, Refusal }
+import ./runs { FeederPair, Positive, Run, Span }
+
+// `to` is the first of the cable's pairs that the lines go to, and the rest follow in order.
+pub type Change =
+  | cut(from: Span)
+  | connect(feeder: Text, numbers: Span, to: Positive)
+  | move(from: Span, to: Positive)
+
+fn check_fits(job: Job, first: Positive, count: Positive) {
+  if count - 1 > job.after.size - first { fail Refusal.past_the_end(job.after.size) }
+}
+
+fn cut(edit job: Job, from: Span) {
+  claim job.before == old job.before
+
+  // The named pairs go dead, and no others change.
+  claim if succeeds {
+    every pair: Int {
+      job.after.carried(pair)
+        == if from.first <= pair <= from.last { none } else { (old job.after).carried(pair) }
+    }
+  }
+
+  check_fits(job, from.first, from.size())
+  for done in 0..from.size() {
+    invariant job.before == old job.before
+    invariant every pair: Int {
+      job.after.carried(pair)
+        == if 0 <= pair - from.first < done { none } else { (old job.after).carried(pair) }
+    }
+
+    job.cut(from.first + done)
+  }
+}
+
+fn connect(edit job: Job, feeder: Text, numbers: Span, to: Positive) {
+  claim job.before == old job.before
+
+  // The feeder's pairs go in order onto pairs that were dead, and no others change.
+  claim if succeeds {
+    every pair: Int {
+      if 0 <= pair - to < numbers.size() {
+        (old job.after).carried(pair) is none
+          and job.after.carried(pair) == Run.live(feeder, numbers).carried(pair - to + 1)
+      } else {
+        job.after.carried(pair) == (old job.after).carried(pair)
+      }
+    }
+  }
+
+  check_fits(job, to, numbers.size())
+  for done in 0..numbers.size() {
+    invariant job.before == old job.before
+    invariant every pair: Int {
+      if 0 <= pair - to < done {
+        (old job.after).carried(pair) is none
+          and job.after.carried(pair) == Run.live(feeder, numbers).carried(pair - to + 1)
+      } else {
+        job.after.carried(pair) == (old job.after).carried(pair)
+      }
+    }
+
+    job.connect(FeederPair { feeder, number: numbers.first + done }, to + done)
+  }
+}
+
+// Whether the lines on pairs `low` to `high` have moved along by `shift`, onto pairs that were dead
+// or that they had left, and nothing else has changed.
+spec fn has_moved(before: Cable, after: Cable, low: Int, high: Int, shift: Int) -> Bool {
+  every pair: Int {
+    was = before.carried(pair)
+    is_source = low <= pair <= high
+    if low <= pair - shift <= high {
+      (was is none or is_source) and after.carried(pair) == before.carried(pair - shift)
+    } else {
+      after.carried(pair) == if is_source { none } else { was }
+    }
+  }
+}
+
+fn move(edit job: Job, from: Span, to: Positive) {
+  claim job.before == old job.before
+  claim if succeeds {
+    has_moved(old job.after, job.after, from.first, from.last, to - from.first)
+  }
+
+  check_fits(job, from.first, from.size())
+  check_fits(job, to, from.size())
+
+  // If the lines move up into their own span, the highest has to go first, to make room.
+  is_highest_first = from.first < to <= from.last
+  shift = to - from.first
+  for done in 0..from.size() {
+    invariant job.before == old job.before
+    invariant if is_highest_first {
+      has_moved(old job.after, job.after, from.last - done + 1, from.last, shift)
+    } else {
+      has_moved(old job.after, job.after, from.first, from.first + done - 1, shift)
+    }
+
+    pair = if is_highest_first { from.last - done } else { from.first + done }
+    job.move(pair, pair + shift)
+  }
+}
+
+spec fn Change.lifts(self, pair: Int) -> Bool {
+  self is :cut(from) | :move(from, _) and from.first <= pair <= from.last
+}
+
+// `index` is the change's place in the list, from 0.
+pub data RefusedChange { index: Size, refusal: Refusal }
+
+// Makes the changes in order, so each one sees the cable as the last one left it.
+pub fn plan(cable: Cable, changes: [Change]) -> Job {
+  claim if succeeds { result.before == cable }
+
+  // A working line stays on its pair, unless a change says to cut or move that pair.
+  claim if succeeds {
+    every pair: Int {
+      if cable.carried(pair) is not none and not changes.any(change => change.lifts(pair)) {
+        result.after.carried(pair) == cable.carried(pair)
+      }
+    }
+  }
+
+  var job = Job(cable)
+  for index, change in changes {
+    invariant job.before == cable
+    invariant every pair: Int {
+      if cable.carried(pair) is not none and not changes[..index].any(each => each.lifts(pair)) {
+        job.after.carried(pair) == cable.carried(pair)
+      }
+    }
+
+    {
+      match change {
+        :cut(from) => cut(edit job, from)
+        :connect(feeder, numbers, to) => connect(edit job, feeder, numbers, to)
+        :move(from, to) => move(edit job, from, to)
+      }
+    } catch refusal {
+      fail RefusedChange { index, refusal }
+    }
+  }
+
+  job
+}

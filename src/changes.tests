@@ -1,0 +1,43 @@
+import ./labels
+
+fn span(first: Positive, last: Positive) -> Span { Span { first, last } }
+
+fn spliced(changes: [Change]) -> Text {
+  labels.format(plan(Cable(10, labels.parse("7,1-4;8,1-2;DEAD,4")), changes).after.label)
+}
+
+fn refusal_of(change: Change) -> Refusal? {
+  _ = spliced([change]) catch RefusedChange(refused) { return refused.refusal }
+  none
+}
+
+expect spliced([:cut(span(4, 6))]) == "7,1-3;DEAD,7"
+expect spliced([:connect("8", span(3, 4), 7)]) == "7,1-4;8,1-4;DEAD,2"
+expect spliced([:move(span(4, 5), 9)]) == "7,1-3;DEAD,2;8,2-2;DEAD,2;7,4-4;8,1-1"
+
+test "lines can move up or down into their own span" {
+  expect spliced([:move(span(1, 6), 3)]) == "DEAD,2;7,1-4;8,1-2;DEAD,2"
+  expect spliced([:move(span(1, 6), 3), :move(span(3, 8), 1)]) == "7,1-4;8,1-2;DEAD,4"
+}
+
+test "a change has to fit in the cable" {
+  largest = Int.max_value()
+  change = each(
+    Change.cut(span(1, 11)),
+    Change.cut(span(largest, largest)),
+    Change.move(span(1, 2), 10),
+    Change.move(span(1, 2), largest),
+    Change.move(span(11, 11), 7),
+    Change.connect("9", span(1, 5), 7),
+    Change.connect("9", span(1, largest), largest),
+  )
+
+  expect refusal_of(change) == :past_the_end(10)
+}
+
+test "a refusal says which change it's for" {
+  expect spliced([:cut(span(1, 2)), :move(span(2, 3), 7)]) fails RefusedChange {
+    index: 1,
+    refusal: :already_dead(2),
+  }
+}
