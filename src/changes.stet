@@ -1,6 +1,7 @@
 // The splice changes that a crew asks for, and how each becomes steps in a work list.
 import ./cables { Cable }
 import ./jobs { Job, Refusal }
+import ./labels
 import ./runs { FeederPair, Positive, Run, Span }
 
 // `to` is the first of the cable's pairs that the lines go to, and the rest follow in order.
@@ -8,6 +9,35 @@ pub type Change =
   | cut(from: Span)
   | connect(feeder: Text, numbers: Span, to: Positive)
   | move(from: Span, to: Positive)
+
+pub table Mistake | advice: Str {
+  not_a_change    | "expected 'move 10-12 to 51', 'cut 10-12' or 'connect 7,26-28 to 51'"
+  uneven          | "the two ranges aren't the same length"
+}
+
+// Reads where `count` lines go, as in "51" or "51-53", and returns the first pair.
+fn parse_target(text: Str, count: Positive) -> Positive {
+  target = labels.parse_span(text)
+  if text.has('-') and target.size() != count { fail Mistake.uneven }
+  target.first
+}
+
+pub fn parse(text: Str) -> Change {
+  lower = text.lower_ascii()
+  match lower.words().list() {
+    ["cut", pairs] => :cut(labels.parse_span(pairs))
+    ["connect", lines, "to", target] => {
+      run = labels.parse_run(lines) catch :not_a_run { fail Mistake.not_a_change }
+      :live(feeder, numbers) = run else fail Mistake.not_a_change
+      :connect(feeder, numbers, parse_target(target, numbers.size()))
+    }
+    ["move", pairs, "to", target] => {
+      from = labels.parse_span(pairs)
+      :move(from, parse_target(target, from.size()))
+    }
+    else => fail Mistake.not_a_change
+  }
+}
 
 fn check_fits(job: Job, first: Positive, count: Positive) {
   if count - 1 > job.after.size - first { fail Refusal.past_the_end(job.after.size) }

@@ -1,5 +1,3 @@
-import ./labels
-
 fn span(first: Positive, last: Positive) -> Span { Span { first, last } }
 
 fn spliced(changes: [Change]) -> Text {
@@ -40,4 +38,16 @@ test "a refusal says which change it's for" {
     index: 1,
     refusal: :already_dead(2),
   }
+}
+
+expect parse("cut 7") == :cut(span(7, 7))
+expect parse(" MOVE  10-12 To 51 ") == :move(span(10, 12), 51)
+expect parse("connect pg7,26-28 to 51-53") == :connect("PG7", span(26, 28), 51)
+expect parse("move 10-12 to 51-51") fails Mistake.uneven
+expect parse("cut 3-2") fails labels.Mistake.backward
+
+test "anything else isn't a change" {
+  text =
+    each("", "cut", "cut 1 2", "move 1 2", "connect 7 to 1", "connect DEAD,2 to 1", "swap 1 to 2")
+  expect parse(text) fails Mistake.not_a_change
 }

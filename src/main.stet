@@ -3,12 +3,14 @@ import cli
 import io
 import system
 import ./cables { Cable }
+import ./changes
 import ./colors { ColorTable }
+import ./jobs { Job }
 import ./labels
 import ./reports
 import ./runs { Positive }
 
-// Decodes a telephone cable's count label, such as '12,101-150;DEAD,25;7,1-25'.
+// Decodes and rewrites a telephone cable's count label, such as '12,101-150;DEAD,25;7,1-25'.
 data Options {
   size: Positive,     // how many pairs the cable has
   colors: cli.File?,  // a color table to use in place of the standard 25-pair code
@@ -22,6 +24,10 @@ Options is cli.Cli {
 type Command =
   | find(label: Text, feeder_pair: Text)  // say where a feeder pair, such as 12,117, is
   | show(label: Text)                     // list every pair's colors and what it carries
+  // write the new label and work list for 'move 10-12 to 51', 'cut 9' or 'connect 7,26-28 to 60'
+  | splice(label: Text, change: ChangeTexts)
+
+type ChangeTexts = List<Text> where it.size > 0
 
 table Trouble | exit_code: u8 {
   refused     | 1
@@ -51,11 +57,29 @@ fn find(cable: Cable, color_table: ColorTable, wanted: Str) -> Text {
   "{line} is on {reports.location(cable, color_table, pair)}"
 }
 
+fn splice(cable: Cable, written: [Text]) -> Job {
+  wanted = written.map(text => changes.parse(text) catch e {
+    advice = match e {
+      changes.Mistake(mistake) => mistake.advice
+      labels.Mistake(mistake) => mistake.advice
+    }
+
+    stop(:bad_input, "can't read the change \"{text}\": {advice}")
+  })
+
+  changes.plan(cable, wanted) catch refused {
+    stop(:refused, "change {refused.index + 1}, \"{written[refused.index]}\": {refused.refusal}")
+  }
+}
+
 fn run(options: Options, print: fn(Str) fails io.Error) {
   color_table = read_colors(options.colors)
   match options.command {
     :find(label, wanted) => print(find(read_cable(options.size, label), color_table, wanted))
     :show(label) => reports.list_pairs(read_cable(options.size, label), color_table, print)
+    :splice(label, written) => {
+      reports.list_work(splice(read_cable(options.size, label), written), color_table, print)
+    }
   }
 }
 

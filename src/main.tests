@@ -53,6 +53,54 @@ test "show lists every pair under its bundle" with scenarios {
   })
 }
 
+test "splice writes the new label and a pair-by-pair work list" with scenarios {
+  with_tool(() => {
+    expect run_command("splice {spec_cable} 'move 25-26 to 51' 'cut 100' 'connect 8,1 to 75'")
+      == printed("""
+        Old label: 12,101-150;DEAD,25;7,1-25
+        New label: 12,101-124;DEAD,2;12,127-150;12,125-126;DEAD,22;8,1-1;7,1-24;DEAD,1
+
+        Work list, in order:
+        1. Move 12,125
+             from pair 25: bundle 1 (White/Blue), wires Violet/Slate
+             to   pair 51: bundle 3 (White/Green), wires White/Blue
+        2. Move 12,126
+             from pair 26: bundle 2 (White/Orange), wires White/Blue
+             to   pair 52: bundle 3 (White/Green), wires White/Orange
+        3. Cut 7,25 dead
+             from pair 100: bundle 4 (White/Brown), wires Violet/Slate
+        4. Connect 8,1
+             to   pair 75: bundle 3 (White/Green), wires Violet/Slate
+        """)
+  })
+}
+
+test "if any change is refused, no label or work is printed" with scenarios {
+  (change, reason) = each(
+    ("move 10-12 to 74", "pair 76 is in use by 7,1"),
+    ("move 50-51 to 60", "pair 51 is dead"),
+    ("connect 7,25-26 to 51", "7,25 is already on pair 100"),
+    ("cut 100-101", "the cable ends at pair 100"),
+  )
+
+  with_tool(() => {
+    expect run_command("splice {spec_cable} 'cut 1' '{change}'")
+      == failed(1, "change 2, \"{change}\": {reason}")
+  })
+}
+
+test "splice needs changes that it can read" with scenarios {
+  with_tool(() => {
+    expect run_command("splice {spec_cable} 'move 1-2 to 51-53'") == failed(
+      2,
+      "can't read the change \"move 1-2 to 51-53\": the two ranges aren't the same length",
+    )
+    expect run_command("splice {spec_cable} 'cut 0'")
+      == failed(2, "can't read the change \"cut 0\": a pair's number is a whole number from 1 up")
+    expect run_command("splice {spec_cable}").exit_code == 2
+  })
+}
+
 test "a label that breaks a rule is refused" with scenarios {
   with_tool(() => {
     expect run_command("show --size 100 12,101-150")

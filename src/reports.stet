@@ -2,6 +2,7 @@
 import unicode
 import ./cables { Cable }
 import ./colors { ColorTable, pairs_per_bundle }
+import ./jobs { Job }
 import ./labels
 import ./runs { Positive }
 
@@ -22,5 +23,29 @@ pub fn list_pairs<E>(cable: Cable, color_table: ColorTable, print: fn(Str) fails
     number = "{pair}".pad_start(number_width)
     carried = if cable.line_on(pair) is some(line) { "{line}" } else { labels.dead_word }
     print("  {number}  {unicode.pad_end(place.wires, wires_width)}  {carried}")
+  }
+}
+
+pub fn list_work<E>(job: Job, color_table: ColorTable, print: fn(Str) fails E) {
+  print("Old label: {labels.format(job.before.label)}")
+  print("New label: {labels.format(job.after.label)}")
+  print("\nWork list, in order:")
+
+  for index, step in job.steps {
+    match step {
+      :cut(line, from) => {
+        print("{index + 1}. Cut {line} dead")
+        print("     from {location(job.before, color_table, from)}")
+      }
+      :connect(line, to) => {
+        print("{index + 1}. Connect {line}")
+        print("     to   {location(job.before, color_table, to)}")
+      }
+      :move(line, from, to) => {
+        print("{index + 1}. Move {line}")
+        print("     from {location(job.before, color_table, from)}")
+        print("     to   {location(job.before, color_table, to)}")
+      }
+    }
   }
 }
