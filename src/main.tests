@@ -136,3 +136,123 @@ test "a reader that goes away ends the tool with 141" with scenarios {
     expect process.wait_for_exit(1m) == 141
   })
 }
+
+// What follows is a model of the spec, which calls none of the program's code. A cable is a plain
+// list of what each pair carries, and a change lifts all of its lines before it lays any down.
+type Line { feeder: Int, number: Int }
+type Pairs = List<Line?>
+type Small = Int where 1 <= it <= 8
+type Feeder = Int where 1 <= it <= 2
+
+type Request =
+  | cut(first: Small, count: Small)
+  | connect(feeder: Feeder, first: Small, count: Small, to: Small)
+  | move(first: Small, count: Small, to: Small)
+
+fn Request.written(self) -> Text {
+  match self {
+    :cut(first, count) => "'cut {first}-{first + count - 1}'"
+    :connect(feeder, first, count, to) => "'connect {feeder},{first}-{first + count - 1} to {to}'"
+    :move(first, count, to) => "'move {first}-{first + count - 1} to {to}'"
+  }
+}
+
+fn model_lift(edit pairs: Pairs, first: Int, count: Int) -> List<Line>? {
+  var lines = List<Line>()
+  for pair in first..first + count {
+    if pair > pairs.size { return none }
+    lines.push(try pairs[pair - 1].take())
+  }
+
+  lines
+}
+
+fn model_lay(take pairs: Pairs, lines: [Line], to: Int) -> Pairs? {
+  for at, line in lines {
+    if to + at > pairs.size or pairs[to + at - 1] is not none or pairs.has(line) { return none }
+    pairs[to + at - 1] = line
+  }
+
+  pairs
+}
+
+// Returns none if the request has to be refused.
+fn model_splice(take pairs: Pairs, request: Request) -> Pairs? {
+  match request {
+    :cut(first, count) => {
+      _ = try model_lift(edit pairs, first, count)
+      pairs
+    }
+    :connect(feeder, first, count, to) => {
+      model_lay(pairs, List.filled_by(count, at => Line { feeder, number: first + at }), to)
+    }
+    :move(first, count, to) => {
+      if to == first { return none }
+      lines = try model_lift(edit pairs, first, count)
+      model_lay(pairs, lines, to)
+    }
+  }
+}
+
+fn model_label(pairs: Pairs) -> Text {
+  var written = List<Text>(), count = 0
+  for at, pair in pairs {
+    count += 1
+    continuation = pair.map(line => Line { ..line, number: line.number + 1 })
+    if at + 1 < pairs.size and pairs[at + 1] == continuation { continue }
+
+    written.push(match pair {
+      some(line) => "{line.feeder},{line.number - count + 1}-{line.number}"
+      none => "DEAD,{count}"
+    })
+
+    count = 0
+  }
+
+  written.join(";")
+}
+
+// Does what a printed work list says, as a crew would, and expects each step to be safe.
+fn follow(take pairs: Pairs, work: [Str]) -> Pairs {
+  var in_hand: Line? = none
+  for text in work {
+    words = text.words().list()
+    if words[1] == "pair" {
+      at = (words[2].trim_suffix(":").to_int() else panic("{text}")) - 1
+      expect pairs[at] == if words[0] == "from" { in_hand } else { none }
+      pairs[at] = if words[0] == "from" { none } else { in_hand }
+    } else {
+      numbers = words[2].split(',').map(part => part.to_int() else panic("{text}"))
+      in_hand = Line { feeder: numbers[0], number: numbers[1] }
+    }
+  }
+
+  pairs
+}
+
+test "splices match a plain model, and so does a crew that follows the work list" (
+  requests: List<Request>,
+) with scenarios {
+  start: Pairs = List.filled_by(10, at => {
+    if 2 <= at < 6 { Line { feeder: 1, number: at } } else { none }
+  })
+
+  var pairs = start, command = "splice --size 10 '{model_label(start)}'"
+  with_tool(
+    () => for request in requests.first_items(20) {
+      outcome = run_command("{command} {request.written()}")
+      expected = model_splice(pairs, request) else {
+        expect (outcome.exit_code, outcome.stdout) == (1, "")
+        continue
+      }
+
+      expect outcome.exit_code == 0
+      lines = outcome.stdout.lines()
+      expect lines[1] == "New label: {model_label(expected)}"
+      expect follow(start, lines[4..]) == expected
+
+      pairs = expected
+      command += " {request.written()}"
+    }
+  )
+}

@@ -1,0 +1,18 @@
+#!/bin/sh
+# Runs each command on a cable that's far larger than any real one, and on a label of many runs.
+set -eu
+
+"$PROGRAM" show --size 1000000 '1,1-500000;DEAD,500000' > out
+test "$(grep -c ' DEAD$' out)" = 500000
+test "$(grep -c '^super-bundle' out)" = 40000
+
+"$PROGRAM" splice --size 1000000 '1,1-500000;DEAD,500000' 'move 1-500000 to 2' > out
+test "$(sed -n 2p out)" = 'New label: DEAD,1;1,1-500000;DEAD,499999'
+test "$(grep -c Move out)" = 500000
+
+# 4,200 pairs is about the largest cable that's made. Here no two of its live pairs can merge.
+label=$(awk 'BEGIN { for (n = 4199; n >= 1; n--) printf "1,%d-%d;", n, n }')
+"$PROGRAM" find --size 4200 "${label}DEAD,1" 1,1 > out
+grep -q 'is on pair 4199:' out
+"$PROGRAM" splice --size 4200 "${label}DEAD,1" 'move 1-4199 to 2' > out
+test "$(sed -n 2p out)" = "New label: DEAD,1;${label%;}"
