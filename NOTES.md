@@ -19,3 +19,18 @@
 5. A splice never takes down or moves a line that I didn't name.
 6. If I follow the work list from top to bottom, the cable ends up as the new label says, and I
    never connect to a pair that's in use.
+
+## Other rules that a user would notice
+- A feeder's name is ASCII letters and digits, and can't be DEAD. It's written in capitals, and a
+  name that's all digits loses its leading zeros, so 07 and 7 are one feeder. PG07 and PG7 are two.
+- A label may have spaces around its parts, and runs that could have been merged. `7,5` is read as
+  the single pair `7,5-5`, which is how it's written back. DEAD takes a count, never a range.
+- A cable can be of any size, so its last bundle may be short. Bundles are numbered through the
+  whole cable, and don't start again in each super-bundle.
+- A change's target may be a range of the same length, as in `move 10-12 to 51-53`.
+- Lines may move into their own span, as in `move 1-6 to 3`, and the work list then orders the steps
+  so that each pair is free in time. Moving a line onto the pair that it's already on is refused.
+- A pair that one change leaves dead can be used by a later one, which is how to swap two lines.
+- The work list has every step of every change, even if a later change undoes one.
+- A color table needs exactly 25 pair colors and at least one bundle color. No section may repeat a
+  color, ignoring case and spaces. A super-bundle past the end of the table has a number but no color.
