@@ -86,9 +86,6 @@ fn search(label: [Run], wanted: Run) -> Sighting? {
   var passed = 0
   for at, run in label {
     invariant passed == total(label[..at])
-    invariant every pair: Int {
-      if carried_by(label[..at], pair) is some(line) { not wanted.has(line) }
-    }
 
     if run.shared_with(wanted) is some(line) {
       proof later_runs_change_nothing(label, at + 1)

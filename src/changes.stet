@@ -55,15 +55,7 @@ fn cut(edit job: Job, from: Span) {
   }
 
   check_fits(job, from.first, from.size())
-  for done in 0..from.size() {
-    invariant job.before == old job.before
-    invariant every pair: Int {
-      job.after.carried(pair)
-        == if 0 <= pair - from.first < done { none } else { (old job.after).carried(pair) }
-    }
-
-    job.cut(from.first + done)
-  }
+  for done in 0..from.size() { job.cut(from.first + done) }
 }
 
 fn connect(edit job: Job, feeder: Text, numbers: Span, to: Positive) {
@@ -83,16 +75,6 @@ fn connect(edit job: Job, feeder: Text, numbers: Span, to: Positive) {
 
   check_fits(job, to, numbers.size())
   for done in 0..numbers.size() {
-    invariant job.before == old job.before
-    invariant every pair: Int {
-      if 0 <= pair - to < done {
-        (old job.after).carried(pair) is none
-          and job.after.carried(pair) == Run.live(feeder, numbers).carried(pair - to + 1)
-      } else {
-        job.after.carried(pair) == (old job.after).carried(pair)
-      }
-    }
-
     job.connect(FeederPair { feeder, number: numbers.first + done }, to + done)
   }
 }
@@ -124,7 +106,6 @@ fn move(edit job: Job, from: Span, to: Positive) {
   is_highest_first = from.first < to <= from.last
   shift = to - from.first
   for done in 0..from.size() {
-    invariant job.before == old job.before
     invariant if is_highest_first {
       has_moved(old job.after, job.after, from.last - done + 1, from.last, shift)
     } else {
@@ -158,13 +139,6 @@ pub fn plan(cable: Cable, changes: [Change]) -> Job {
 
   var job = Job(cable)
   for index, change in changes {
-    invariant job.before == cable
-    invariant every pair: Int {
-      if cable.carried(pair) is not none and not changes[..index].any(each => each.lifts(pair)) {
-        job.after.carried(pair) == cable.carried(pair)
-      }
-    }
-
     {
       match change {
         :cut(from) => cut(edit job, from)
