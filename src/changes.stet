@@ -43,8 +43,15 @@ fn check_fits(job: Job, first: Positive, count: Positive) {
   if count - 1 > job.after.size - first { fail Refusal.past_the_end(job.after.size) }
 }
 
+spec fn are_live(cable: Cable, pairs: Span) -> Bool {
+  every pair in pairs.first..=pairs.last { cable.carried(pair) is not none }
+}
+
 fn cut(edit job: Job, from: Span) {
   claim job.before == old job.before
+
+  // It's accepted exactly when all of the named pairs are in the cable, and live.
+  claim succeeds == (from.last <= (old job.after).size and are_live(old job.after, from))
 
   // The named pairs go dead, and no others change.
   claim if succeeds {
@@ -61,6 +68,15 @@ fn cut(edit job: Job, from: Span) {
 fn connect(edit job: Job, feeder: Text, numbers: Span, to: Positive) {
   claim job.before == old job.before
 
+  // It's accepted exactly when it fits on dead pairs, and the cable has none of its lines yet.
+  spec last = to + numbers.last - numbers.first
+  claim succeeds
+    == (last <= (old job.after).size and every pair: Int {
+      if (old job.after).carried(pair) is some(line) {
+        not (to <= pair <= last) and not Run.live(feeder, numbers).has(line)
+      }
+    })
+
   // The feeder's pairs go in order onto pairs that were dead, and no others change.
   claim if succeeds {
     every pair: Int {
@@ -75,6 +91,12 @@ fn connect(edit job: Job, feeder: Text, numbers: Span, to: Positive) {
 
   check_fits(job, to, numbers.size())
   for done in 0..numbers.size() {
+    invariant every pair: Int {
+      if (old job.after).carried(pair) is some(line) and line.feeder == feeder {
+        not (numbers.first <= line.number < numbers.first + done)
+      }
+    }
+
     job.connect(FeederPair { feeder, number: numbers.first + done }, to + done)
   }
 }
@@ -95,6 +117,18 @@ spec fn has_moved(before: Cable, after: Cable, low: Int, high: Int, shift: Int) 
 
 fn move(edit job: Job, from: Span, to: Positive) {
   claim job.before == old job.before
+
+  // It's accepted exactly when live lines go somewhere else in the cable, onto pairs that are dead
+  // or that they leave.
+  spec last = to + from.last - from.first
+  claim succeeds
+    == (to != from.first
+      and max(from.last, last) <= (old job.after).size
+      and are_live(old job.after, from)
+      and every pair in to..=last {
+        (old job.after).carried(pair) is none or from.first <= pair <= from.last
+      })
+
   claim if succeeds {
     has_moved(old job.after, job.after, from.first, from.last, to - from.first)
   }
@@ -110,6 +144,12 @@ fn move(edit job: Job, from: Span, to: Positive) {
       has_moved(old job.after, job.after, from.last - done + 1, from.last, shift)
     } else {
       has_moved(old job.after, job.after, from.first, from.first + done - 1, shift)
+    }
+
+    invariant done == 0 or shift != 0
+    invariant every pair in from.first..=from.last {
+      is_done = if is_highest_first { pair > from.last - done } else { pair < from.first + done }
+      if is_done { (old job.after).carried(pair) is not none }
     }
 
     pair = if is_highest_first { from.last - done } else { from.first + done }
