@@ -161,12 +161,78 @@ spec fn Change.lifts(self, pair: Int) -> Bool {
   self is :cut(from) | :move(from, _) and from.first <= pair <= from.last
 }
 
+spec fn Change.lays_on(self, pair: Int) -> Bool {
+  self is :connect(_, span, to) | :move(span, to) and 0 <= pair - to <= span.last - span.first
+}
+
+spec fn Change.brings_in(self, line: FeederPair) -> Bool {
+  self is :connect(feeder, numbers, _) and Run.live(feeder, numbers).has(line)
+}
+
+// What a pair should carry once all of the changes have been made, in order. Each change is made
+// whole here, where the code makes it a pair at a time.
+spec fn intended(cable: Cable, changes: [Change], pair: Int) -> FeederPair? {
+  change = changes.last() else return cable.carried(pair)
+  earlier = changes[..changes.size - 1]
+  match change {
+    :connect(feeder, numbers, to) if change.lays_on(pair) =>
+      Run.live(feeder, numbers).carried(pair - to + 1)
+    :move(from, to) if change.lays_on(pair) => intended(cable, earlier, from.first + pair - to)
+    else => if change.lifts(pair) { none } else { intended(cable, earlier, pair) }
+  }
+}
+
+// Whether a change has to be accepted, when it follows the `earlier` ones.
+spec fn is_allowed(cable: Cable, earlier: [Change], change: Change) -> Bool {
+  if change is :move(from, to) and to == from.first { return false }
+
+  highest_pair = match change {
+    :cut(from) => from.last
+    :connect(_, numbers, to) => to + numbers.last - numbers.first
+    :move(from, to) => max(from.last, to + from.last - from.first)
+  }
+
+  highest_pair <= cable.size and every pair: Int {
+    match intended(cable, earlier, pair) {
+      none => not change.lifts(pair)
+      some(line) => (change.lifts(pair) or not change.lays_on(pair)) and not change.brings_in(line)
+    }
+  }
+}
+
+spec fn are_allowed(cable: Cable, changes: [Change]) -> Bool {
+  every at, change in changes { is_allowed(cable, changes[..at], change) }
+}
+
 // `index` is the change's place in the list, from 0.
 pub data RefusedChange { index: Size, refusal: Refusal }
 
 // Makes the changes in order, so each one sees the cable as the last one left it.
 pub fn plan(cable: Cable, changes: [Change]) -> Job {
   claim if succeeds { result.before == cable }
+
+  // A splice is refused only if one of its changes has to be, and it's the first of those that's
+  // named.
+  claim succeeds == are_allowed(cable, changes)
+  claim if fails RefusedChange { index, .. } {
+    index < changes.size
+      and are_allowed(cable, changes[..index])
+      and not is_allowed(cable, changes[..index], changes[index])
+  }
+
+  // Every change is made, in order, and nothing else is.
+  claim if succeeds {
+    every pair: Int { result.after.carried(pair) == intended(cable, changes, pair) }
+  }
+
+  // A dead pair may be damaged, so it stays dead unless a change says to put a line on it.
+  claim if succeeds {
+    every pair: Int {
+      if cable.carried(pair) is none and not changes.any(change => change.lays_on(pair)) {
+        result.after.carried(pair) is none
+      }
+    }
+  }
 
   // A working line stays on its pair, unless a change says to cut or move that pair.
   claim if succeeds {
@@ -179,6 +245,11 @@ pub fn plan(cable: Cable, changes: [Change]) -> Job {
 
   var job = Job(cable)
   for index, change in changes {
+    invariant job.before == cable and are_allowed(cable, changes[..index])
+    invariant every pair: Int {
+      job.after.carried(pair) == intended(cable, changes[..index], pair)
+    }
+
     {
       match change {
         :cut(from) => cut(edit job, from)

@@ -18,6 +18,15 @@ test "lines can move up or down into their own span" {
   expect spliced([:move(span(1, 6), 3), :move(span(3, 8), 1)]) == "7,1-4;8,1-2;DEAD,4"
 }
 
+test "two lines can be swapped by way of a spare, but only in the right order" {
+  (park, cross, finish) =
+    (Change.move(span(1, 1), 10), Change.move(span(6, 6), 1), Change.move(span(10, 10), 6))
+  expect spliced([park, cross, finish]) == "8,2-2;7,2-4;8,1-1;7,1-1;DEAD,4"
+  expect spliced([park, finish, cross]) fails RefusedChange { index: 1, refusal: :in_use(6, _) }
+}
+
+expect spliced([]) == "7,1-4;8,1-2;DEAD,4"
+
 test "a change has to fit in the cable" {
   largest = Int.max_value()
   change = each(
