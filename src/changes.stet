@@ -1,6 +1,6 @@
 // The splice changes that a crew asks for, and how each becomes steps in a work list.
 import ./cables { Cable }
-import ./jobs { Job, Refusal }
+import ./jobs { Job, Refusal, Step }
 import ./labels
 import ./runs { FeederPair, Positive, Run, Span }
 
@@ -49,6 +49,7 @@ spec fn are_live(cable: Cable, pairs: Span) -> Bool {
 
 fn cut(edit job: Job, from: Span) {
   claim job.before == old job.before
+  claim if succeeds { Change.cut(from).adds_steps(old job.steps, job.steps) }
 
   // It's accepted exactly when all of the named pairs are in the cable, and live.
   claim succeeds == (from.last <= (old job.after).size and are_live(old job.after, from))
@@ -67,6 +68,9 @@ fn cut(edit job: Job, from: Span) {
 
 fn connect(edit job: Job, feeder: Text, numbers: Span, to: Positive) {
   claim job.before == old job.before
+  claim if succeeds {
+    Change.connect(feeder, numbers, to).adds_steps(old job.steps, job.steps)
+  }
 
   // It's accepted exactly when it fits on dead pairs, and the cable has none of its lines yet.
   spec last = to + numbers.last - numbers.first
@@ -91,6 +95,12 @@ fn connect(edit job: Job, feeder: Text, numbers: Span, to: Positive) {
 
   check_fits(job, to, numbers.size())
   for done in 0..numbers.size() {
+    // There's a step for each line so far. The prover is slow to find this by itself.
+    invariant job.steps.size == (old job.steps).size + done
+      and every at in (old job.steps).size..job.steps.size {
+        Change.connect(feeder, numbers, to).asks_for(job.steps[at])
+      }
+
     invariant every pair: Int {
       if (old job.after).carried(pair) is some(line) and line.feeder == feeder {
         not (numbers.first <= line.number < numbers.first + done)
@@ -117,6 +127,7 @@ spec fn has_moved(before: Cable, after: Cable, low: Int, high: Int, shift: Int) 
 
 fn move(edit job: Job, from: Span, to: Positive) {
   claim job.before == old job.before
+  claim if succeeds { Change.move(from, to).adds_steps(old job.steps, job.steps) }
 
   // It's accepted exactly when live lines go somewhere else in the cable, onto pairs that are dead
   // or that they leave.
@@ -204,6 +215,39 @@ spec fn are_allowed(cable: Cable, changes: [Change]) -> Bool {
   every at, change in changes { is_allowed(cable, changes[..at], change) }
 }
 
+spec fn Change.asks_for(self, step: Step) -> Bool {
+  match (self, step) {
+    (:cut(_), :cut(_, source)) => @lifts(source)
+    (:connect(feeder, numbers, to), :connect(line, target)) =>
+      Run.live(feeder, numbers).carried(target - to + 1) == line
+    (:move(from, to), :move(_, source, target)) =>
+      @lifts(source) and target - to == source - from.first
+    else => false
+  }
+}
+
+spec fn Change.line_count(self) -> Int {
+  match self {
+    :cut(span) | :connect(_, span, _) | :move(span, _) => span.last - span.first + 1
+  }
+}
+
+// Whether `steps` is the `earlier` ones, and then as many of this change's as it has lines.
+spec fn Change.adds_steps(self, earlier: [Step], steps: [Step]) -> Bool {
+  steps.size == earlier.size + @line_count()
+    and steps[..earlier.size] == earlier
+    and every at in earlier.size..steps.size { @asks_for(steps[at]) }
+}
+
+// Whether the steps are those of each change in turn.
+spec fn is_work_for(steps: [Step], changes: [Change]) -> Bool {
+  change = changes.last() else return steps.is_empty()
+  start = steps.size - change.line_count()
+  start >= 0
+    and is_work_for(steps[..start], changes[..changes.size - 1])
+    and change.adds_steps(steps[..start], steps)
+}
+
 // `index` is the change's place in the list, from 0.
 pub data RefusedChange { index: Size, refusal: Refusal }
 
@@ -223,6 +267,20 @@ pub fn plan(cable: Cable, changes: [Change]) -> Job {
   // Every change is made, in order, and nothing else is.
   claim if succeeds {
     every pair: Int { result.after.carried(pair) == intended(cable, changes, pair) }
+  }
+
+  // The work list has every step of every change, even if a later change undoes one.
+  claim if succeeds { is_work_for(result.steps, changes) }
+
+  // The crew is never sent to a pair that no change names, even to borrow it and put it back.
+  claim if succeeds {
+    every step in result.steps {
+      every pair: Int {
+        if step.touches(pair) {
+          changes.any(change => change.lifts(pair) or change.lays_on(pair))
+        }
+      }
+    }
   }
 
   // A dead pair may be damaged, so it stays dead unless a change says to put a line on it.
@@ -245,6 +303,8 @@ pub fn plan(cable: Cable, changes: [Change]) -> Job {
 
   var job = Job(cable)
   for index, change in changes {
+    invariant is_work_for(job.steps, changes[..index])
+    invariant every step in job.steps { changes.any(asked => asked.asks_for(step)) }
     invariant job.before == cable and are_allowed(cable, changes[..index])
     invariant every pair: Int {
       job.after.carried(pair) == intended(cable, changes[..index], pair)

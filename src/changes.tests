@@ -25,6 +25,13 @@ test "two lines can be swapped by way of a spare, but only in the right order" {
   expect spliced([park, finish, cross]) fails RefusedChange { index: 1, refusal: :in_use(6, _) }
 }
 
+test "a step stays in the work list when a later change undoes it" {
+  job = plan(Cable(2, labels.parse("7,1;DEAD,1")), [:move(span(1, 1), 2), :move(span(2, 2), 1)])
+  line = FeederPair { feeder: "7", number: 1 }
+  expect job.after == job.before
+  expect job.steps == [:move(line, 1, 2), :move(line, 2, 1)]
+}
+
 expect spliced([]) == "7,1-4;8,1-2;DEAD,4"
 
 test "a change has to fit in the cable" {

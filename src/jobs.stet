@@ -8,6 +8,13 @@ pub type Step =
   | connect(line: FeederPair, to: Positive)
   | move(line: FeederPair, from: Positive, to: Positive)
 
+pub spec fn Step.touches(self, pair: Int) -> Bool {
+  match self {
+    :cut(_, only) | :connect(_, only) => pair == only
+    :move(_, from, to) => pair == from or pair == to
+  }
+}
+
 // What a pair carries once a crew has followed the steps.
 pub spec fn carried_after(cable: Cable, steps: [Step], pair: Int) -> FeederPair? {
   step = steps.last() else return cable.carried(pair)
@@ -19,13 +26,16 @@ pub spec fn carried_after(cable: Cable, steps: [Step], pair: Int) -> FeederPair?
   }
 }
 
-// At each step, the crew finds the line where the step says it is, and connects to a dead pair.
+// At each step, the crew finds the line where the step says it is, and connects to a dead pair. No
+// step brings in a line that the cable already has.
 pub spec fn is_safe(cable: Cable, steps: [Step]) -> Bool {
   step = steps.last() else return true
   done = steps[..steps.size - 1]
   is_safe(cable, done) and match step {
     :cut(line, from) => carried_after(cable, done, from) == line
-    :connect(_, to) => to <= cable.size and carried_after(cable, done, to) is none
+    :connect(line, to) => to <= cable.size
+      and carried_after(cable, done, to) is none
+      and every pair: Int { carried_after(cable, done, pair) != line }
     :move(line, from, to) => carried_after(cable, done, from) == line
       and to <= cable.size
       and carried_after(cable, done, to) is none
