@@ -50,6 +50,8 @@ pub Mismatch is Shown {
 
 // Adds a run to the end of a label, merging it with the last one if it may.
 fn append(edit label: List<Run>, take run: Run) {
+  proved require total(label) + run.size() <= Int.max_value()
+  claim never panics
   claim total(label) == total(old label) + run.size()
   claim if is_merged(old label) { is_merged(label) }
   claim every pair: Int {
@@ -173,6 +175,8 @@ pub fn Cable.line_on(self, pair: Positive) -> FeederPair? {
 
 // Returns the label with one pair changed, which may split a run or let its neighbors merge.
 fn relabeled(label: [Run], pair: Positive, line: FeederPair?) -> List<Run> {
+  proved require total(label) <= Int.max_value()
+  claim never panics
   claim total(result) == total(label) and is_merged(result)
   claim every other: Int {
     carried_by(result, other)

@@ -253,6 +253,8 @@ pub data RefusedChange { index: Size, refusal: Refusal }
 
 // Makes the changes in order, so each one sees the cable as the last one left it.
 pub fn plan(cable: Cable, changes: [Change]) -> Job {
+  claim never panics
+  claim terminates
   claim if succeeds { result.before == cable }
 
   // A splice is refused only if one of its changes has to be, and it's the first of those that's

@@ -49,6 +49,16 @@ test "a change has to fit in the cable" {
   expect refusal_of(change) == :past_the_end(10)
 }
 
+test "a splice at the far end of the largest cable doesn't overflow" {
+  largest = Int.max_value()
+  cable = Cable(largest, labels.parse("7,{largest};DEAD,{largest - 1}"))
+  job = plan(cable, [
+    :move(span(1, 1), largest),
+    :connect("7", span(largest - 1, largest - 1), largest - 1),
+  ])
+  expect labels.format(job.after.label) == "DEAD,{largest - 2};7,{largest - 1}-{largest}"
+}
+
 test "a refusal says which change it's for" {
   expect spliced([:cut(span(1, 2)), :move(span(2, 3), 7)]) fails RefusedChange {
     index: 1,
