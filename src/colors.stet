@@ -92,6 +92,21 @@ pub fn ColorTable.place_of(self, pair: Positive, cable_size: Positive) -> Place 
   claim result.wires == @pairs[pair - (result.bundle.number - 1) * 25 - 1]
   claim result.bundle.color == @bundles[(result.bundle.number - 1) % @bundles.size]
 
+  // A super-bundle is named exactly when the cable's bundles outnumber their colors. Each holds one
+  // bundle of every color.
+  claim (result.bundle.super_bundle is not none) == (cable_size.ceil_div(25) > @bundles.size)
+  claim if result.bundle.super_bundle is some(outer) {
+    (outer.number - 1) * @bundles.size < result.bundle.number <= outer.number * @bundles.size
+  }
+
+  claim if result.bundle.super_bundle is some(outer) {
+    if outer.number <= @super_bundles.size {
+      outer.color == @super_bundles[outer.number - 1]
+    } else {
+      outer.color is none
+    }
+  }
+
   bundles_before = (pair - 1) / pairs_per_bundle
   super_bundles_before = bundles_before / @bundles.size
   super_bundle: SuperBundle? = if cable_size > @bundles.size * pairs_per_bundle {

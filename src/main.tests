@@ -22,6 +22,24 @@ test "find says which bundle and colors carry a feeder pair" with scenarios {
   })
 }
 
+test "find names the super-bundle in a cable of more than 600 pairs" with scenarios {
+  (size, pair, wraps) = each(
+    (600, 1, "bundle 1"),
+    (601, 1, "super-bundle 1 (White), bundle 1"),
+    (601, 601, "super-bundle 2 (Red), bundle 25"),
+    (4200, 1201, "super-bundle 3 (Black), bundle 49"),
+    (4200, 1801, "super-bundle 4 (Yellow), bundle 73"),
+    (4200, 2401, "super-bundle 5 (Violet), bundle 97"),
+    (4200, 3001, "super-bundle 6 (color not in the table), bundle 121"),
+    (4200, 3601, "super-bundle 7 (color not in the table), bundle 145"),
+  )
+
+  with_tool(() => {
+    expect run_command("find --size {size} 7,1-{size} 7,{pair}")
+      == printed("7,{pair} is on pair {pair}: {wraps} (White/Blue), wires White/Blue")
+  })
+}
+
 test "find takes just one live pair" with scenarios {
   wanted = each("12", "12,0", "12,101-102", "DEAD,1")
   with_tool(() => {
@@ -72,6 +90,28 @@ test "splice writes the new label and a pair-by-pair work list" with scenarios {
         4. Connect 8,1
              to   pair 75: bundle 3 (White/Green), wires Violet/Slate
         """)
+  })
+}
+
+test "every kind of step names its super-bundles" with scenarios {
+  with_tool(() => {
+    wanted = "'move 600-601 to 3000' 'cut 1' 'connect 8,1 to 1201'"
+    expect run_command("splice --size 3600 '7,1-1200;DEAD,2400' {wanted}") == printed("""
+      Old label: 7,1-1200;DEAD,2400
+      New label: DEAD,1;7,2-599;DEAD,2;7,602-1200;8,1-1;DEAD,1798;7,600-601;DEAD,599
+
+      Work list, in order:
+      1. Move 7,600
+           from pair 600: super-bundle 1 (White), bundle 24 (Violet/Brown), wires Violet/Slate
+           to   pair 3000: super-bundle 5 (Violet), bundle 120 (Violet/Brown), wires Violet/Slate
+      2. Move 7,601
+           from pair 601: super-bundle 2 (Red), bundle 25 (White/Blue), wires White/Blue
+           to   pair 3001: super-bundle 6 (color not in the table), bundle 121 (White/Blue), wires White/Blue
+      3. Cut 7,1 dead
+           from pair 1: super-bundle 1 (White), bundle 1 (White/Blue), wires White/Blue
+      4. Connect 8,1
+           to   pair 1201: super-bundle 3 (Black), bundle 49 (White/Blue), wires White/Blue
+      """)
   })
 }
 
