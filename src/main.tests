@@ -169,6 +169,86 @@ test "--colors names another color table" with scenarios {
   })
 }
 
+// Two bundles fill a super-bundle here, and only the first two super-bundles have colors. The first
+// pair's name is the widest, and has more bytes than columns.
+fn write_own_table() {
+  pairs = List.filled_by(24, i => "shade {i + 2}\n").join("")
+  write_file(
+    "mine",
+    "[pairs]\nGrün/Weiß\n{pairs}[bundles]\nRot\nBlau\n[super-bundles]\nGold\nSilber\n",
+  )
+}
+
+test "show uses the user's own colors, and lines them up" with scenarios {
+  with_tool(() => {
+    write_own_table()
+    outcome = run_command("show --colors mine --size 101 '7,1-50;DEAD,50;8,1'")
+    expect (outcome.exit_code, outcome.stderr) == (0, "")
+
+    lines = outcome.stdout.lines()
+    expect lines.size == 112
+    expect lines[..5].join("\n") == """
+      Label: 7,1-50;DEAD,50;8,1-1
+
+      super-bundle 1 (Gold), bundle 1 (Rot)
+          1  Grün/Weiß  7,1
+          2  shade 2    7,2
+      """
+    expect lines[54..58].join("\n") == """
+         50  shade 25   7,50
+
+      super-bundle 2 (Silber), bundle 3 (Rot)
+         51  Grün/Weiß  DEAD
+      """
+    expect lines[108..].join("\n") == """
+        100  shade 25   DEAD
+
+      super-bundle 3 (color not in the table), bundle 5 (Rot)
+        101  Grün/Weiß  8,1
+      """
+  })
+}
+
+test "splice uses the user's own colors in every kind of step" with scenarios {
+  with_tool(() => {
+    write_own_table()
+    wanted = "'move 25-26 to 100' 'cut 1' 'connect 8,1 to 52'"
+    expect run_command("splice --colors mine --size 101 '7,1-50;DEAD,51' {wanted}") == printed("""
+      Old label: 7,1-50;DEAD,51
+      New label: DEAD,1;7,2-24;DEAD,2;7,27-50;DEAD,1;8,1-1;DEAD,47;7,25-26
+
+      Work list, in order:
+      1. Move 7,25
+           from pair 25: super-bundle 1 (Gold), bundle 1 (Rot), wires shade 25
+           to   pair 100: super-bundle 2 (Silber), bundle 4 (Blau), wires shade 25
+      2. Move 7,26
+           from pair 26: super-bundle 1 (Gold), bundle 2 (Blau), wires Grün/Weiß
+           to   pair 101: super-bundle 3 (color not in the table), bundle 5 (Rot), wires Grün/Weiß
+      3. Cut 7,1 dead
+           from pair 1: super-bundle 1 (Gold), bundle 1 (Rot), wires Grün/Weiß
+      4. Connect 8,1
+           to   pair 52: super-bundle 2 (Silber), bundle 3 (Rot), wires shade 2
+      """)
+  })
+}
+
+test "no command falls back on the built-in colors when a table has a mistake" with scenarios {
+  command = each("find {spec_cable} 7,1", "show {spec_cable}", "splice {spec_cable} 'cut 1'")
+  pairs = List.filled_by(25, i => "shade {i + 1}\n").join("")
+  (text, mistake) = each(
+    ("[pairs]\n{pairs}", "[bundles] needs at least one line"),
+    ("Blue\n", "line 1: expected [pairs], [bundles] or [super-bundles]"),
+    ("[pairs]\nRed\tBlue\n", "line 2: a color can't have a tab or another control character"),
+    ("[bundles]\nRed\n[pairs]\nRed\n[bundles]\nRED\n", "line 6: RED is in this section twice"),
+    ("[super-bundles]\nSky Blue\nskyblue\n", "line 3: skyblue is in this section twice"),
+  )
+
+  with_tool(() => {
+    write_file("mine", text)
+    expect run_command("{command} --colors mine") == failed(2, "mine: {mistake}")
+  })
+}
+
 test "a reader that goes away ends the tool with 141" with scenarios {
   with_tool(() => {
     process = start_command("show {spec_cable}")
