@@ -332,22 +332,143 @@ fn model_label(pairs: Pairs) -> Text {
   written.join(";")
 }
 
+// How a cable is colored: by the standard code, or by a table with this many colors for its wraps.
+type Scheme = standard | own(bundle_colors: BundleColors, super_bundle_colors: SuperBundleColors)
+type BundleColors = Int where 1 <= it <= 4
+type SuperBundleColors = Int where 0 <= it <= 3
+type Palette { wires: List<Text>, bundles: List<Text>, super_bundles: List<Text> }
+
+fn Scheme.palette(self) -> Palette {
+  if self is :own(bundle_colors, super_bundle_colors) {
+    return Palette {
+      wires: List.filled_by(25, at => "shade {at + 1}"),
+      bundles: "Blue Orange Green Brown".words().map(word => "{word}")[..bundle_colors],
+      super_bundles: "Gold Silver Blue".words().map(word => "{word}")[..super_bundle_colors],
+    }
+  }
+
+  tips: List<Text> = ["White", "Red", "Black", "Yellow", "Violet"]
+  rings = ["Blue", "Orange", "Green", "Brown", "Slate"]
+  wires = tips.flat_map(tip => rings.map(ring => "{tip}/{ring}"))
+  Palette { wires, bundles: wires[..24], super_bundles: tips }
+}
+
+// Returns the options for a cable of this size, and saves any table that they name.
+fn Scheme.set_up(self, size: Int) -> Text {
+  if self is :standard { return "--size {size}" }
+
+  Palette { wires, bundles, super_bundles } = @palette()
+  write_file(
+    "mine",
+    """
+      [pairs]
+      {wires.join("\n")}
+      [bundles]
+      {bundles.join("\n")}
+      [super-bundles]
+      {super_bundles.join("\n")}
+      """,
+  )
+  "--size {size} --colors mine"
+}
+
+// What a crew sees of a pair. They count to a super-bundle only if the table has no color for it.
+type Look { outer: OuterWrap, bundle: Text, wires: Text }
+type OuterWrap = unwrapped | colored(Text) | counted(Int)
+type Position { super_bundle: Int, bundle: Int, pair: Int }
+type OpenCable = Map<Look, Position>
+
+// Winds a cable a pair at a time, with none of the program's division.
+fn Scheme.open_cable(self, size: Int) -> OpenCable {
+  palette = @palette()
+  var opened = Map<Look, Position>(), position = Position { super_bundle: 0, bundle: 0, pair: 0 }
+  loop {
+    position.super_bundle += 1
+    outer: OuterWrap = if size <= palette.bundles.size * 25 {
+      :unwrapped
+    } else if palette.super_bundles.get(position.super_bundle - 1) is some(color) {
+      :colored(color)
+    } else {
+      :counted(position.super_bundle)
+    }
+
+    for bundle in palette.bundles {
+      position.bundle += 1
+      for wires in palette.wires {
+        position.pair += 1
+        opened[Look { outer, bundle, wires }] = position
+        if position.pair == size { return opened }
+      }
+    }
+  }
+}
+
+fn number_in(text: Str) -> Int { text.to_int() else panic("not a number: {text}") }
+
+// Reads the number and the color in "bundle 3 (White/Green)".
+fn read_wrap(text: Str, kind: Str) -> (Int, Text) {
+  (number, some(color)) = text.trim_prefix("{kind} ").cut_text(" (") else panic("no color: {text}")
+  (number_in(number), color.trim_suffix(")"))
+}
+
+// Picks out a pair by a printed location's colors, and expects its numbers to be that pair's too.
+fn pick_out(opened: OpenCable, location: Str) -> Int {
+  (pair, some(colors)) = location.trim_prefix("pair ").cut_text(": ") else panic("{location}")
+  var parts = colors.split(',').map(part => "{part.trim()}")
+  wires = parts.pop() else panic("no wires: {location}")
+  (bundle, bundle_color) = read_wrap(parts.pop() else panic("no bundle: {location}"), "bundle")
+
+  var outer = OuterWrap.unwrapped, super_bundle = 1
+  if parts.pop() is some(wrap) {
+    (number, color) = read_wrap(wrap, "super-bundle")
+    outer = if color == "color not in the table" { :counted(number) } else { :colored(color) }
+    super_bundle = number
+  }
+
+  found = opened.get(Look { outer, bundle: bundle_color, wires: wires.trim_prefix("wires ") })
+    else panic("no pair looks like this: {location}")
+  expect found == Position { super_bundle, bundle, pair: number_in(pair) }
+  found.pair
+}
+
 // Does what a printed work list says, as a crew would, and expects each step to be safe.
-fn follow(take pairs: Pairs, work: [Str]) -> Pairs {
+fn follow(take pairs: Pairs, opened: OpenCable, work: [Str]) -> Pairs {
   var in_hand: Line? = none
   for text in work {
     words = text.words().list()
     if words[1] == "pair" {
-      at = (words[2].trim_suffix(":").to_int() else panic("{text}")) - 1
+      at = pick_out(opened, text.trim().trim_prefix(words[0]).trim()) - 1
       expect pairs[at] == if words[0] == "from" { in_hand } else { none }
       pairs[at] = if words[0] == "from" { none } else { in_hand }
     } else {
-      numbers = words[2].split(',').map(part => part.to_int() else panic("{text}"))
+      numbers = words[2].split(',').map(part => number_in(part))
       in_hand = Line { feeder: numbers[0], number: numbers[1] }
     }
   }
 
   pairs
+}
+
+// Adds the requests to a splice one at a time, and leaves out those that are refused.
+fn check_splices(scheme: Scheme, start: Pairs, requests: [Request]) {
+  opened = scheme.open_cable(start.size)
+  options = scheme.set_up(start.size)
+  var pairs = start, command = "splice {options} '{model_label(start)}'"
+  for request in requests {
+    outcome = run_command("{command} {request.written()}")
+    expected = model_splice(pairs, request) else {
+      expect (outcome.exit_code, outcome.stdout) == (1, "")
+      continue
+    }
+
+    expect outcome.exit_code == 0
+    lines = outcome.stdout.lines()
+    expect lines[1] == "New label: {model_label(expected)}"
+    expect follow(start, opened, lines[4..]) == expected
+
+    pairs = expected
+    command += " {request.written()}"
+  }
 }
 
 test "splices match a plain model, and so does a crew that follows the work list" (
@@ -357,22 +478,27 @@ test "splices match a plain model, and so does a crew that follows the work list
     if 2 <= at < 6 { Line { feeder: 1, number: at } } else { none }
   })
 
-  var pairs = start, command = "splice --size 10 '{model_label(start)}'"
-  with_tool(
-    () => for request in requests.first_items(20) {
-      outcome = run_command("{command} {request.written()}")
-      expected = model_splice(pairs, request) else {
-        expect (outcome.exit_code, outcome.stdout) == (1, "")
-        continue
-      }
+  with_tool(() => check_splices(:standard, start, requests.first_items(20)))
+}
 
-      expect outcome.exit_code == 0
-      lines = outcome.stdout.lines()
-      expect lines[1] == "New label: {model_label(expected)}"
-      expect follow(start, lines[4..]) == expected
-
-      pairs = expected
-      command += " {request.written()}"
-    }
+test "a crew that goes by colors can move every line of a cable along by one" with scenarios {
+  (scheme, size) = each(
+    (Scheme.standard, 600),
+    (Scheme.standard, 601),
+    (Scheme.standard, 3601),
+    (Scheme.own(1, 0), 51),
+    (Scheme.own(4, 3), 100),
+    (Scheme.own(3, 2), 240),
   )
+
+  start: Pairs = List.filled_by(size, at => {
+    if at > 0 { Line { feeder: 1, number: at } } else { none }
+  })
+
+  with_tool(() => {
+    command = "splice {scheme.set_up(size)} '{model_label(start)}' 'move 2-{size} to 1'"
+    outcome = run_command(command)
+    expect follow(start, scheme.open_cable(size), outcome.stdout.lines()[4..])
+      == start[1..] + start[..1]
+  })
 }
