@@ -1,4 +1,5 @@
 // These tests run the real main on a simulated machine.
+import random
 import server/scenarios { CommandResult, run_command, start_command, write_file }
 
 const spec_cable = "--size 100 '12,101-150;DEAD,25;7,1-25'"
@@ -261,13 +262,11 @@ test "a reader that goes away ends the tool with 141" with scenarios {
 // list of what each pair carries, and a change lifts all of its lines before it lays any down.
 type Line { feeder: Int, number: Int }
 type Pairs = List<Line?>
-type Small = Int where 1 <= it <= 8
-type Feeder = Int where 1 <= it <= 2
 
 type Request =
-  | cut(first: Small, count: Small)
-  | connect(feeder: Feeder, first: Small, count: Small, to: Small)
-  | move(first: Small, count: Small, to: Small)
+  | cut(first: Int, count: Int)
+  | connect(feeder: Int, first: Int, count: Int, to: Int)
+  | move(first: Int, count: Int, to: Int)
 
 fn Request.written(self) -> Text {
   match self {
@@ -471,14 +470,111 @@ fn check_splices(scheme: Scheme, start: Pairs, requests: [Request]) {
   }
 }
 
+type Kind = cut | connect | move
+type Small = Int where 1 <= it <= 8
+type Feeder = Int where 1 <= it <= 2
+
+fn Kind.request(self, feeder: Int, first: Int, count: Int, to: Int) -> Request {
+  match self {
+    :cut => :cut(first, count)
+    :connect => :connect(feeder, first, count, to)
+    :move => :move(first, count, to)
+  }
+}
+
 test "splices match a plain model, and so does a crew that follows the work list" (
-  requests: List<Request>,
+  drawn: List<(Kind, Feeder, Small, Small, Small)>,
 ) with scenarios {
   start: Pairs = List.filled_by(10, at => {
     if 2 <= at < 6 { Line { feeder: 1, number: at } } else { none }
   })
 
+  requests = drawn.map(((kind, feeder, first, count, to)) => kind.request(feeder, first, count, to))
   with_tool(() => check_splices(:standard, start, requests.first_items(20)))
+}
+
+// Draws a cable that's about half dead, in runs that are often longer than a bundle.
+fn draw_cable(edit rng: random.Rng, size: Int) -> Pairs {
+  var pairs = Pairs(), highest_used = [0, 0]
+  while pairs.size < size {
+    is_live = rng.chance(0.5)
+    feeder = rng.between(1, 2)
+    edit number = highest_used[feeder - 1]
+    number += rng.below(3)
+    for _ in 0..min(rng.between(1, 40), size - pairs.size) {
+      number += 1
+      pairs.push(if is_live { Line { feeder, number } } else { none })
+    }
+  }
+
+  pairs
+}
+
+// Draws where `count` pairs begin, so that they touch or cross a bundle's or a super-bundle's edge.
+fn draw_start(edit rng: random.Rng, scheme: Scheme, size: Int, count: Int) -> Int {
+  width = if rng.chance(0.5) { 25 } else { 25 * scheme.palette().bundles.size }
+  edge = width * rng.between(0, size / width)
+  max(edge + 1 - rng.between(0, count), 1)
+}
+
+// Most requests that are drawn blindly get refused, so this keeps only a few of those.
+fn draw_requests(edit rng: random.Rng, scheme: Scheme, take pairs: Pairs) -> List<Request> {
+  var requests = List<Request>()
+  while requests.size < 12 {
+    kind = Kind.all[rng.below(3)]
+    count = rng.between(1, if rng.chance(0.7) { 6 } else { 30 })
+    first = draw_start(edit rng, scheme, pairs.size, count)
+    to = if rng.chance(0.3) {
+      max(first + rng.between(-count, count), 1)
+    } else {
+      draw_start(edit rng, scheme, pairs.size, count)
+    }
+
+    request = kind.request(rng.between(1, 2), first, count, to)
+    if model_splice(pairs, request) is some(spliced) {
+      pairs = spliced
+      requests.push(request)
+    } else if rng.chance(0.1) {
+      requests.push(request)
+    }
+  }
+
+  requests
+}
+
+type CableSize = Int where 1 <= it <= 4200  // That's about the largest cable that's made.
+
+test "splices across the edges of bundles match the model, in any cable and colors" (
+  scheme: Scheme,
+  size: CableSize,
+  seed: u32,
+) with scenarios {
+  var rng = random.new(seed)
+  start = draw_cable(edit rng, size)
+  requests = draw_requests(edit rng, scheme, start)
+  with_tool(() => check_splices(scheme, start, requests))
+}
+
+test "the drawn requests include accepted ones of every kind that cross a super-bundle's edge" {
+  var crossing = Set<Kind>()
+  for seed in 0..20 {
+    var rng = random.new(u64(seed))
+    var pairs = draw_cable(edit rng, 1300)
+    for request in draw_requests(edit rng, :standard, pairs) {
+      spliced = model_splice(pairs, request) else continue
+      if spliced[599] != pairs[599] and spliced[600] != pairs[600] {
+        _ = crossing.add(match request {
+          :cut(..) => :cut
+          :connect(..) => :connect
+          :move(..) => :move
+        })
+      }
+
+      pairs = spliced
+    }
+  }
+
+  expect crossing == Set.of(Kind.all)
 }
 
 test "a crew that goes by colors can move every line of a cable along by one" with scenarios {
