@@ -404,6 +404,11 @@ fn Scheme.open_cable(self, size: Int) -> OpenCable {
 
 fn number_in(text: Str) -> Int { text.to_int() else panic("not a number: {text}") }
 
+fn read_line(text: Str) -> Line {
+  numbers = text.split(',').map(part => number_in(part))
+  Line { feeder: numbers[0], number: numbers[1] }
+}
+
 // Reads the number and the color in "bundle 3 (White/Green)".
 fn read_wrap(text: Str, kind: Str) -> (Int, Text) {
   (number, some(color)) = text.trim_prefix("{kind} ").cut_text(" (") else panic("no color: {text}")
@@ -440,8 +445,7 @@ fn follow(take pairs: Pairs, opened: OpenCable, work: [Str]) -> Pairs {
       expect pairs[at] == if words[0] == "from" { in_hand } else { none }
       pairs[at] = if words[0] == "from" { none } else { in_hand }
     } else {
-      numbers = words[2].split(',').map(part => number_in(part))
-      in_hand = Line { feeder: numbers[0], number: numbers[1] }
+      in_hand = read_line(words[2])
     }
   }
 
@@ -596,5 +600,40 @@ test "a crew that goes by colors can move every line of a cable along by one" wi
     outcome = run_command(command)
     expect follow(start, scheme.open_cable(size), outcome.stdout.lines()[4..])
       == start[1..] + start[..1]
+  })
+}
+
+test "find and show send a crew to the pairs that the model has" (
+  scheme: Scheme,
+  size: CableSize,
+  seed: u32,
+) with scenarios {
+  var rng = random.new(seed)
+  pairs = draw_cable(edit rng, size)
+  wanted = rng.sample(pairs.filter_map(pair => pair), 3)
+  opened = scheme.open_cable(size)
+  with_tool(() => {
+    cable = "{scheme.set_up(size)} '{model_label(pairs)}'"
+    for line in wanted {
+      name = "{line.feeder},{line.number}"
+      location = run_command("find {cable} {name}").stdout.trim().trim_prefix("{name} is on ")
+      expect pairs[pick_out(opened, location) - 1] == line
+    }
+
+    var listed = Pairs(), heading = ""
+    outcome = run_command("show {cable}")
+    for row in outcome.stdout.lines()[1..] {
+      if not row.starts_with(" ") {
+        heading = row
+        continue
+      }
+
+      (number, some(rest)) = row.trim().cut(' ') else panic("{row}")
+      (wires, some(carried)) = rest.cut_last(' ') else panic("{row}")
+      listed.push(if carried == "DEAD" { none } else { read_line(carried) })
+      expect pick_out(opened, "pair {number}: {heading}, wires {wires.trim()}") == listed.size
+    }
+
+    expect listed == pairs
   })
 }
