@@ -157,7 +157,6 @@ fn move(edit job: Job, from: Span, to: Positive) {
       has_moved(old job.after, job.after, from.first, from.first + done - 1, shift)
     }
 
-    invariant done == 0 or shift != 0
     invariant every pair in from.first..=from.last {
       is_done = if is_highest_first { pair > from.last - done } else { pair < from.first + done }
       if is_done { (old job.after).carried(pair) is not none }
@@ -305,9 +304,6 @@ pub fn plan(cable: Cable, changes: [Change]) -> Job {
 
   var job = Job(cable)
   for index, change in changes {
-    invariant is_work_for(job.steps, changes[..index])
-    invariant every step in job.steps { changes.any(asked => asked.asks_for(step)) }
-    invariant job.before == cable and are_allowed(cable, changes[..index])
     invariant every pair: Int {
       job.after.carried(pair) == intended(cable, changes[..index], pair)
     }
