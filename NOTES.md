@@ -16,9 +16,11 @@
 3. Neighboring runs merge only when both are dead or they continue the same feeder's numbering.
 4. I'm sent to the pair that really carries the feeder pair I asked for, and no other pair in the
    cable is described the same way.
-5. A splice never takes down or moves a line that I didn't name.
+5. A splice never takes down or moves a line that I didn't name, and never puts a line on a dead
+   pair that I didn't name, since it may be damaged.
 6. If I follow the work list from top to bottom, the cable ends up as the new label says, and I
    never connect to a pair that's in use.
+7. If each of my changes can be made in its turn, the splice is accepted, and makes them all in order.
 
 ## Other rules that a user would notice
 - A feeder's name is ASCII letters and digits, and can't be DEAD. It's written in capitals, and a

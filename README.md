@@ -60,15 +60,32 @@ These are proved for every cable, of the runs, places and steps that the program
 - Neighboring runs merge exactly when both are dead or they continue one feeder's numbering, and a
   merge never changes what a pair carries.
 - Looking up a feeder pair gives the pair that carries it, and finds nothing only if none does.
-- A pair gets the bundle and wire colors that the table lists for its position, and no two pairs in
-  a cable get the same super-bundle, bundle colors and wire colors.
-- An accepted move, cut or connection does what the table above says, and nothing else. Over a whole
-  splice, a working line stays on its pair unless a change cuts or moves that pair.
+- A pair gets the super-bundle, bundle and wire colors that the table lists for its position. It has
+  a super-bundle exactly when the cable has more bundles than the table has bundle colors. No two
+  pairs in a cable get the same super-bundle, bundle colors and wire colors.
+- A splice is refused exactly when one of its changes has a reason given above, or would move a line
+  onto the pair that it's on. The first such change is the one that's blamed. Working out a splice
+  always ends, and can't crash unless memory runs out.
+- An accepted splice makes every change, in order, as the table above says, and does nothing else. A
+  working line stays on its pair unless a change cuts or moves that pair, and a dead pair stays dead
+  unless a change puts a line on it.
+- The steps are those of each change in turn, as many as it has lines. None touches a pair that no
+  change names.
 - Following the steps in order leaves the cable as the new runs say. Each step finds its line where
-  it says, and connects only to a dead pair.
+  it says, connects only to a dead pair, and never brings in a feeder pair that's already there.
 
-These are only tested: reading and printing the text of labels, changes, color tables and reports;
-the built-in colors; which super-bundle a pair is in; that every change in a splice is made, in
-order; and that a change of several pairs is refused only for the reasons above. The tests compare
-generated splices with a plain model, and follow each printed work list. Arithmetic and indexes that
-the compiler can't prove safe are checked at run time.
+The proofs start after the text has been read, and stop before it's printed. These are only tested:
+- Reading labels, changes and color tables. That includes seeing that `07` and `7` are one feeder,
+  and that `Red/Blue` and `red / blue` are one color.
+- The built-in colors.
+- That each command passes on the size, label, changes and table that you gave it.
+- Printing labels, locations and work lists, the reason that's given for a refusal, and exit codes.
+
+The tests run all three commands on generated cables of up to 4,200 pairs, with the built-in colors
+and with other tables, and compare them with a plain model. Their splices cross the edges of bundles
+and super-bundles. A model crew follows each printed work list, and picks out each pair by its
+printed colors.
+
+Outside the working out of a splice, arithmetic and indexes that the compiler can't prove safe are
+checked at run time. So is what the proofs assume of a color table: 25 pairs, at least one bundle,
+and no color twice in a section.
