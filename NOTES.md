@@ -20,7 +20,7 @@
    pair that I didn't name, since it may be damaged.
 6. If I follow the work list from top to bottom, the cable ends up as the new label says, and I
    never connect to a pair that's in use.
-7. If each of my changes can be made in its turn, the splice is accepted, and makes them all in order.
+7. If each of my changes can be made in its turn, the splice makes them all, in order.
 
 ## Other rules that a user would notice
 - A feeder's name is ASCII letters and digits, and can't be DEAD. It's written in capitals, and a

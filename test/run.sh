@@ -35,7 +35,7 @@ largest=9223372036854775807
 expect_exit 0 "$PROGRAM" find --size $largest "7,1-$largest" "7,$largest"
 expect_text out "is on pair $largest:"
 
-# A work list that couldn't be written mustn't look like a success. Not every system has this device.
+# A work list that couldn't be written mustn't look like a success. Some systems lack this device.
 if [ -c /dev/full ]; then
   to_full_disk() { "$@" > /dev/full; }
   expect_exit 3 to_full_disk "$PROGRAM" splice --size 100 "$label" 'cut 1'
