@@ -250,6 +250,17 @@ test "no command falls back on the built-in colors when a table has a mistake" w
   })
 }
 
+test "a table can be joined from files that each begin with a byte-order mark" with scenarios {
+  pairs = List.filled_by(25, i => "shade {i + 1}\n").join("")
+  opening = each("", "\n", "# The outer wraps\n")
+  files = ["[pairs]\n{pairs}[bundles]\nBlue\nOrange\n", "{opening}[super-bundles]\nWhite\nRed\n"]
+  with_tool(() => {
+    write_file("mine", files.map(file => "\u{feff}{file}").join(""))
+    expect run_command("find --colors mine {spec_cable} 7,1")
+      == printed("7,1 is on pair 76: super-bundle 2 (Red), bundle 4 (Orange), wires shade 1")
+  })
+}
+
 test "a reader that goes away ends the tool with 141" with scenarios {
   with_tool(() => {
     process = start_command("show {spec_cable}")
