@@ -46,3 +46,35 @@ expect parse("\nBlue") fails BadTable.no_heading(2)
 expect parse("[pairs]\n[binders]") fails BadTable.no_heading(2)
 expect parse("[pairs]\nBlue\u{1b}[2J") fails BadTable.unprintable(2)
 expect parse("[pairs]\nRed/Blue\nred / blue") fails BadTable.repeated(3, "red / blue")
+
+fn chars_with(property: Str) -> List<Char> {
+  ranges = unicode.property_ranges(property) else panic("no such property: {property}")
+  var found = List<Char>()
+  for range in ranges.chunks(2) {
+    for code in range[0]..=range[1] { found.push(Char.of(u32(code)) else panic("{code}")) }
+  }
+
+  found
+}
+
+// Every character that Unicode calls a space, or invisible.
+const unseen_chars = chars_with("White_Space") + chars_with("Default_Ignorable_Code_Point")
+
+test "nothing that can't be seen turns a blank line, a comment or a heading into a color" {
+  plain = parse("[pairs]\n{pair_lines(25)}[bundles]\nBlue\nRed\n[super-bundles]\nGold")
+  for unseen in unseen_chars {
+    text = """
+      [pairs]
+      {pair_lines(25)}
+      [bundles]
+      Blue
+      {unseen}
+      {unseen} # a comment
+      Red
+      {unseen}[super-bundles]{unseen}
+      {unseen} {unseen}
+      Gold
+      """
+    expect (unseen, parse(text)) == (unseen, plain)
+  }
+}
