@@ -39,23 +39,31 @@ pub BadTable is Shown {
   }
 }
 
+// A line as its writer sees it, without byte-order marks, zero-width spaces and the like.
+fn visible_part(line: Str) -> Text {
+  shown = Text.from_chars(line.chars.filter(char => not unicode.is_default_ignorable(char)))
+  unicode.trim(shown)
+}
+
 pub fn parse(text: Str) -> ColorTable {
   var listed = Map<Section, List<Text>>(), seen = Set<(Section, Text)>()
   var current: Section? = none
 
-  // Some editors begin a file with a byte-order mark.
-  for index, written in text.trim_prefix("\u{feff}").lines() {
+  for index, written in text.lines() {
     line = index + 1
-    entry = unicode.trim(written)
-    if entry.is_empty() or entry.starts_with("#") { continue }
+    visible = visible_part(written)
+    if visible.is_empty() or visible.starts_with("#") { continue }
 
-    if entry.starts_with("[") {
-      named = Section.all.first_where(section => entry.equals_no_case_ascii(section.heading))
+    if visible.starts_with("[") {
+      named = Section.all.first_where(section => visible.equals_no_case_ascii(section.heading))
       current = named else fail BadTable.no_heading(line)
       continue
     }
 
     section = current else fail BadTable.no_heading(line)
+
+    // A color keeps its invisible characters, which some scripts need for their spelling.
+    entry = unicode.trim(written)
     if entry.chars.any(char => char.is_unsafe_to_print()) { fail BadTable.unprintable(line) }
     key = unicode.name_key(entry).replace(" ", "")
     if not seen.add((section, key)) { fail BadTable.repeated(line, entry) }
