@@ -47,6 +47,12 @@ expect parse("[pairs]\n[binders]") fails BadTable.no_heading(2)
 expect parse("[pairs]\nBlue\u{1b}[2J") fails BadTable.unprintable(2)
 expect parse("[pairs]\nRed/Blue\nred / blue") fails BadTable.repeated(3, "red / blue")
 
+test "a no-break or zero-width space doesn't make a second color" {
+  again = each("Sky\u{a0}Blue", "Sky Blue\u{200b}")
+  text = "[pairs]\n{pair_lines(25)}[bundles]\nSky Blue\n{again}"
+  expect parse(text) fails BadTable.repeated(29, again)
+}
+
 fn chars_with(property: Str) -> List<Char> {
   ranges = unicode.property_ranges(property) else panic("no such property: {property}")
   var found = List<Char>()
