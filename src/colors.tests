@@ -85,6 +85,20 @@ test "nothing that can't be seen turns a blank line, a comment or a heading into
   }
 }
 
+test "nothing that can't be seen makes one color into two" {
+  heading = each(Section.all).heading
+  (before, after) = each(("hell", "grün"), ("HELLGRU", "\u{308}N"))
+  for unseen in unseen_chars.filter(char => char != '\n') {
+    again = "{before}{unseen}{after}"
+    text = "{heading}\nHellgrün\n{again}"
+    if unseen.is_unsafe_to_print() {
+      expect parse(text) fails BadTable.unprintable(3)
+    } else {
+      expect parse(text) fails BadTable.repeated(3, again)
+    }
+  }
+}
+
 test "a color is printed as it was spelled, even with a joiner or an emoji's selector" {
   color = each("قهوه\u{200c}ای", "❤\u{fe0f}")
   expect parse("[pairs]\n{pair_lines(25)}[bundles]\n{color}").place_of(1, 25).bundle.color == color
