@@ -35,6 +35,7 @@
 - A pair that one change leaves dead can be used by a later one, which is how to swap two lines.
 - The work list has every step of every change, even if a later change undoes one.
 - A color table needs exactly 25 pair colors and at least one bundle color. No section may repeat a
-  color, ignoring case and spaces. A super-bundle past the end of the table has a number but no color.
+  color, ignoring case, spaces of any kind and invisible characters. A super-bundle past the end of
+  the table has a number but no color.
 - A table skips blank lines, and comments, which are lines that begin with `#`. Invisible characters,
   such as a byte-order mark, never decide whether a line is blank, a comment, a heading or a color.

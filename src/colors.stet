@@ -65,7 +65,7 @@ pub fn parse(text: Str) -> ColorTable {
     // A color keeps its invisible characters, which some scripts need for their spelling.
     entry = unicode.trim(written)
     if entry.chars.any(char => char.is_unsafe_to_print()) { fail BadTable.unprintable(line) }
-    key = unicode.name_key(entry).replace(" ", "")
+    key = unicode.name_key(unicode.words(visible).join(""))
     if not seen.add((section, key)) { fail BadTable.repeated(line, entry) }
     listed.get_or_insert(section, []).push(entry)
   }
