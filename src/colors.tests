@@ -53,6 +53,10 @@ test "a no-break or zero-width space doesn't make a second color" {
   expect parse(text) fails BadTable.repeated(29, again)
 }
 
+test "a comment that ends in a bare carriage return doesn't swallow the next color" {
+  expect parse("[pairs]\n{pair_lines(25)}[bundles]\nBlue\n# a comment\rOrange\nGreen") fails _
+}
+
 fn chars_with(property: Str) -> List<Char> {
   ranges = unicode.property_ranges(property) else panic("no such property: {property}")
   var found = List<Char>()
