@@ -107,3 +107,15 @@ test "a color is printed as it was spelled, even with a joiner or an emoji's sel
   color = each("قهوه\u{200c}ای", "❤\u{fe0f}")
   expect parse("[pairs]\n{pair_lines(25)}[bundles]\n{color}").place_of(1, 25).bundle.color == color
 }
+
+test "however one of its lines ends, a table is read whole or refused" {
+  ending = each("\r", "\u{b}", "\u{c}", "\u{85}", "\u{2028}", "\u{2029}")
+  lines = standard_text.lines()
+  at = each(1..lines.size)
+  text = "{lines[..at].join("\n")}{ending}{lines[at..].join("\n")}"
+  if lines[at - 1].is_empty() or lines[at].is_empty() {
+    expect parse(text) == standard()
+  } else {
+    expect parse(text) fails _
+  }
+}
