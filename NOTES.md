@@ -39,3 +39,5 @@
   the table has a number but no color.
 - A table skips blank lines, and comments, which are lines that begin with `#`. Invisible characters,
   such as a byte-order mark, never decide whether a line is blank, a comment, a heading or a color.
+- A table is UTF-8, and its lines end with LF or CR LF. One where any other line ending runs two
+  lines together is refused, even if the first is a comment.

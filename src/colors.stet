@@ -22,6 +22,7 @@ table Section   | heading: Str {
 
 pub type BadTable =
   | no_heading(line: Int)
+  | odd_line_ending(line: Int)
   | unprintable(line: Int)
   | repeated(line: Int, color: Text)
   | wrong_pair_count(Int)
@@ -31,6 +32,7 @@ pub BadTable is Shown {
   fn text(self) -> Text {
     match self {
       :no_heading(line) => "line {line}: expected [pairs], [bundles] or [super-bundles]"
+      :odd_line_ending(line) => "line {line}: a comment has to end with LF or CR LF"
       :unprintable(line) => "line {line}: a color can't have a tab or another control character"
       :repeated(line, color) => "line {line}: {color} is in this section twice"
       :wrong_pair_count(count) => "[pairs] needs {pairs_per_bundle} lines, but has {count}"
@@ -45,6 +47,11 @@ fn visible_part(line: Str) -> Text {
   unicode.trim(shown)
 }
 
+// An editor may start a new line after one of these, though `lines` doesn't.
+fn looks_like_line_ending(char: Char) -> Bool {
+  char is '\r' | '\u{b}' | '\u{c}' | '\u{85}' | '\u{2028}' | '\u{2029}'
+}
+
 pub fn parse(text: Str) -> ColorTable {
   var listed = Map<Section, List<Text>>(), seen = Set<(Section, Text)>()
   var current: Section? = none
@@ -52,7 +59,12 @@ pub fn parse(text: Str) -> ColorTable {
   for index, written in text.lines() {
     line = index + 1
     visible = visible_part(written)
-    if visible.is_empty() or visible.starts_with("#") { continue }
+    if visible.is_empty() { continue }
+
+    if visible.starts_with("#") {
+      if visible.chars.any(looks_like_line_ending) { fail BadTable.odd_line_ending(line) }
+      continue
+    }
 
     if visible.starts_with("[") {
       named = Section.all.first_where(section => visible.equals_no_case_ascii(section.heading))

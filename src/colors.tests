@@ -54,7 +54,8 @@ test "a no-break or zero-width space doesn't make a second color" {
 }
 
 test "a comment that ends in a bare carriage return doesn't swallow the next color" {
-  expect parse("[pairs]\n{pair_lines(25)}[bundles]\nBlue\n# a comment\rOrange\nGreen") fails _
+  text = "[pairs]\n{pair_lines(25)}[bundles]\nBlue\n# a comment\rOrange\nGreen"
+  expect parse(text) fails BadTable.odd_line_ending(29)
 }
 
 fn chars_with(property: Str) -> List<Char> {

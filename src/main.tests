@@ -239,6 +239,7 @@ test "no command falls back on the built-in colors when a table has a mistake" w
   (text, mistake) = each(
     ("[pairs]\n{pairs}", "[bundles] needs at least one line"),
     ("Blue\n", "line 1: expected [pairs], [bundles] or [super-bundles]"),
+    ("# Ours\r[pairs]\r", "line 1: a comment has to end with LF or CR LF"),
     ("[pairs]\nRed\tBlue\n", "line 2: a color can't have a tab or another control character"),
     ("[bundles]\nRed\n[pairs]\nRed\n[bundles]\nRED\n", "line 6: RED is in this section twice"),
     ("[super-bundles]\nSky Blue\nskyblue\n", "line 3: skyblue is in this section twice"),
