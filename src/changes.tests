@@ -77,3 +77,5 @@ test "anything else isn't a change" {
     each("", "cut", "cut 1 2", "move 1 2", "connect 7 to 1", "connect DEAD,2 to 1", "swap 1 to 2")
   expect parse(text) fails Mistake.not_a_change
 }
+
+expect parse("connect DEAD,51-53 to 10") fails Mistake.not_a_change
