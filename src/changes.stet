@@ -27,8 +27,10 @@ pub fn parse(text: Str) -> Change {
   match lower.words().list() {
     ["cut", pairs] => :cut(labels.parse_span(pairs))
     ["connect", lines, "to", target] => {
-      run = labels.parse_run(lines) catch :not_a_run { fail Mistake.not_a_change }
-      :live(feeder, numbers) = run else fail Mistake.not_a_change
+      (name, some(range)) = lines.cut(',') else fail Mistake.not_a_change
+      feeder = labels.parse_feeder(name)
+      if feeder == labels.dead_word { fail Mistake.not_a_change }
+      numbers = labels.parse_span(range)
       :connect(feeder, numbers, parse_target(target, numbers.size()))
     }
     ["move", pairs, "to", target] => {

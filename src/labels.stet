@@ -39,7 +39,7 @@ pub fn parse_span(text: Str) -> Span {
 }
 
 // Gives each feeder one spelling, so that a pair can't be listed twice as 7 and 07, or pg1 and PG1.
-fn parse_feeder(text: Str) -> Text {
+pub fn parse_feeder(text: Str) -> Text {
   name = text.trim()
   if name.is_empty() or not name.bytes.all(byte => byte.is_letter() or byte.is_digit()) {
     fail Mistake.bad_feeder
