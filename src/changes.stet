@@ -51,6 +51,7 @@ spec fn are_live(cable: Cable, pairs: Span) -> Bool {
 
 fn cut(edit job: Job, from: Span) {
   claim job.before == old job.before
+  claim if fails Refusal(reason) { Change.cut(from).is_stopped_by(reason, old job.after, []) }
   claim if succeeds { Change.cut(from).adds_steps(old job.steps, job.steps) }
 
   // It's accepted exactly when all of the named pairs are in the cable, and live.
@@ -70,6 +71,10 @@ fn cut(edit job: Job, from: Span) {
 
 fn connect(edit job: Job, feeder: Text, numbers: Span, to: Positive) {
   claim job.before == old job.before
+  claim if fails Refusal(reason) {
+    Change.connect(feeder, numbers, to).is_stopped_by(reason, old job.after, [])
+  }
+
   claim if succeeds {
     Change.connect(feeder, numbers, to).adds_steps(old job.steps, job.steps)
   }
@@ -129,6 +134,10 @@ spec fn has_moved(before: Cable, after: Cable, low: Int, high: Int, shift: Int) 
 
 fn move(edit job: Job, from: Span, to: Positive) {
   claim job.before == old job.before
+  claim if fails Refusal(reason) {
+    Change.move(from, to).is_stopped_by(reason, old job.after, [])
+  }
+
   claim if succeeds { Change.move(from, to).adds_steps(old job.steps, job.steps) }
 
   // It's accepted exactly when live lines go somewhere else in the cable, onto pairs that are dead
@@ -181,6 +190,14 @@ spec fn Change.brings_in(self, line: FeederPair) -> Bool {
   self is :connect(feeder, numbers, _) and Run.live(feeder, numbers).has(line)
 }
 
+spec fn Change.highest_pair(self) -> Int {
+  match self {
+    :cut(from) => from.last
+    :connect(_, numbers, to) => to + numbers.last - numbers.first
+    :move(from, to) => max(from.last, to + from.last - from.first)
+  }
+}
+
 // What a pair should carry once all of the changes have been made, in order. Each change is made
 // whole here, where the code makes it a pair at a time.
 spec fn intended(cable: Cable, changes: [Change], pair: Int) -> FeederPair? {
@@ -198,13 +215,7 @@ spec fn intended(cable: Cable, changes: [Change], pair: Int) -> FeederPair? {
 spec fn is_allowed(cable: Cable, earlier: [Change], change: Change) -> Bool {
   if change is :move(from, to) and to == from.first { return false }
 
-  highest_pair = match change {
-    :cut(from) => from.last
-    :connect(_, numbers, to) => to + numbers.last - numbers.first
-    :move(from, to) => max(from.last, to + from.last - from.first)
-  }
-
-  highest_pair <= cable.size and every pair: Int {
+  change.highest_pair() <= cable.size and every pair: Int {
     match intended(cable, earlier, pair) {
       none => not change.lifts(pair)
       some(line) => (change.lifts(pair) or not change.lays_on(pair)) and not change.brings_in(line)
@@ -214,6 +225,18 @@ spec fn is_allowed(cable: Cable, earlier: [Change], change: Change) -> Bool {
 
 spec fn are_allowed(cable: Cable, changes: [Change]) -> Bool {
   every at, change in changes { is_allowed(cable, changes[..at], change) }
+}
+
+// Whether the reason is true once the `earlier` changes have been made, and is about a pair or a
+// line that this change names.
+spec fn Change.is_stopped_by(self, reason: Refusal, cable: Cable, earlier: [Change]) -> Bool {
+  match reason {
+    :past_the_end(size) => size == cable.size and @highest_pair() > size
+    :already_dead(pair) =>
+      @lifts(pair) and pair <= cable.size and intended(cable, earlier, pair) is none
+    :in_use(pair, line) => @lays_on(pair) and intended(cable, earlier, pair) == line
+    :already_carried(pair, line) => @brings_in(line) and intended(cable, earlier, pair) == line
+  }
 }
 
 spec fn Change.asks_for(self, step: Step) -> Bool {
@@ -265,6 +288,11 @@ pub fn plan(cable: Cable, changes: [Change]) -> Job {
     index < changes.size
       and are_allowed(cable, changes[..index])
       and not is_allowed(cable, changes[..index], changes[index])
+  }
+
+  // The crew is never given a false reason.
+  claim if fails RefusedChange { index, refusal } {
+    changes[index].is_stopped_by(refusal, cable, changes[..index])
   }
 
   // Every change is made, in order, and nothing else is.

@@ -21,6 +21,12 @@ pub fn Run.of_one(line: FeederPair?) -> Run {
 }
 
 pub fn Run.size(self) -> Positive {
+  // The claims about labels count by this too, so it's tied here to what a run says.
+  claim match self {
+    :dead(count) => result == count
+    :live(..) => every place: Int { (@carried(place) is not none) == (1 <= place <= result) }
+  }
+
   match self {
     :dead(count) => count
     :live(_, numbers) => numbers.size()
