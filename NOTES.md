@@ -4,11 +4,17 @@
 - **What is a splice change?** The spec gives no form. There are three: move feeder pairs to other
   pairs of the cable, cut pairs dead, and connect feeder pairs to dead pairs.
 - **Is a dead pair a good spare?** A label writes both a spare and a damaged pair as DEAD. So the
-  crew names the spares, the program never picks one, and it can't warn that one is damaged.
+  crew names the spares, the program never picks one, and it can't warn that one is damaged. Even
+  `'cut 10' 'move 11 to 10'` is accepted. It could refuse to reuse a pair that the splice has cut.
 - **Where does the cable's size come from?** A label doesn't state it, so every command asks for it.
 - **What does a color table look like, and how are large cables wrapped?** The spec gives neither.
   The built-in table is the North American code, with a super-bundle around each 600 pairs. A crew
   whose cables are wrapped otherwise supplies its own.
+- **Which names are feeders?** Any but DEAD. So `DAED,1` or `XD,1` is a live pair, and `PG7,1;PG07,1`
+  isn't a repeat. Are there other words for dead, and should zeros after letters be ignored?
+- **What does `#` mean in a color table?** It makes a comment only at the start of a line. So
+  `#FF8000` is skipped, which moves the later colors up, and `Blue # faded` is all one color's name.
+  Both could be refused.
 
 ## Rules that must always hold
 1. The runs in a label add up exactly to the cable's size.

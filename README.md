@@ -52,6 +52,7 @@ cable has more bundles than the table has bundle colors, each location names a s
 ## Exit codes
 0 is success. 1 means that the cable doesn't carry the feeder pair, or a change was refused. 2 is a
 mistake in the label, a change's wording, the color table or the options. 3 means that output was lost.
+If the output's reader stops early, as `head` does, the tool ends quietly with 141.
 
 ## What's proved, and what's tested
 These are proved for every cable, of the runs, places and steps that the program works out:
@@ -62,10 +63,12 @@ These are proved for every cable, of the runs, places and steps that the program
 - Looking up a feeder pair gives the pair that carries it, and finds nothing only if none does.
 - A pair gets the super-bundle, bundle and wire colors that the table lists for its position. It has
   a super-bundle exactly when the cable has more bundles than the table has bundle colors. No two
-  pairs in a cable get the same super-bundle, bundle colors and wire colors.
+  pairs in a cable get the same super-bundle, bundle colors and wire colors, where two colors differ
+  if their names differ in any way.
 - A splice is refused exactly when one of its changes has a reason given above, or would move a line
-  onto the pair that it's on. The first such change is the one that's blamed. Working out a splice
-  always ends, and can't crash unless memory runs out.
+  onto the pair that it's on. The first such change is the one that's blamed, for a reason that's
+  true of the cable as the earlier changes left it. Working out a splice always ends, and can't crash
+  unless memory runs out.
 - An accepted splice makes every change, in order, as the table above says, and does nothing else. A
   working line stays on its pair unless a change cuts or moves that pair, and a dead pair stays dead
   unless a change puts a line on it.
@@ -76,10 +79,11 @@ These are proved for every cable, of the runs, places and steps that the program
 
 The proofs start after the text has been read, and stop before it's printed. These are only tested:
 - Reading labels, changes and color tables. That includes seeing that `07` and `7` are one feeder,
-  and that `Red/Blue` and `red / blue` are one color.
+  and that `Red/Blue` and `red / blue` are one color, even with invisible characters in them. Nothing
+  checks that two names, such as `Gray` and `Grey`, are really two colors.
 - The built-in colors.
 - That each command passes on the size, label, changes and table that you gave it.
-- Printing labels, locations and work lists, the reason that's given for a refusal, and exit codes.
+- Printing labels, locations and work lists, the wording of a refusal, and exit codes.
 
 The tests run all three commands on generated cables of up to 4,200 pairs, with the built-in colors
 and with other tables, and compare them with a plain model. Their splices cross the edges of bundles
