@@ -49,7 +49,7 @@ pub fn parse_feeder(text: Str) -> Text {
   name[min(name.skip(0, "0"), name.size - 1)..]
 }
 
-pub fn parse_run(text: Str) -> Run {
+fn parse_run(text: Str) -> Run {
   (name, some(numbers)) = text.cut(',') else fail Mistake.not_a_run
   feeder = parse_feeder(name)
   if feeder != dead_word { return :live(feeder, parse_span(numbers)) }
