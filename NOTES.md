@@ -1,38 +1,30 @@
 # Notes
 
 ## Open questions about the spec
-- **What is a splice change?** The spec gives no form. There are three: move feeder pairs to other
-  pairs of the cable, cut pairs dead, and connect feeder pairs to dead pairs.
-- **Is a dead pair a good spare?** A label writes both a spare and a damaged pair as DEAD. So the
-  crew names the spares, the program never picks one, and it can't warn that one is damaged. Even
-  `'cut 10' 'move 11 to 10'` is accepted. It could refuse to reuse a pair that the splice has cut.
-- **Where does the cable's size come from?** A label doesn't state it, so every command asks for it.
-- **What does a color table look like, and how are large cables wrapped?** The spec gives neither.
-  The built-in table is the North American code, with a super-bundle around each 600 pairs. A crew
-  whose cables are wrapped otherwise supplies its own.
-- **Which names are feeders?** Any but DEAD. So `DAED,1` or `XD,1` is a live pair, and `PG7,1;PG07,1`
-  isn't a repeat. Are there other words for dead, and should zeros after letters be ignored?
-- **What does `#` mean in a color table?** It makes a comment only at the start of a line. So
-  `#FF8000` is skipped, which moves the later colors up, and `Blue # faded` is all one color's name.
-  Both could be refused.
+None.
 
 ## Rules that must always hold
 1. The runs in a label add up exactly to the cable's size.
 2. No live feeder pair appears twice in one cable.
-3. Neighboring runs merge only when both are dead or they continue the same feeder's numbering.
+3. Neighboring runs merge only when both are DEAD, both are BAD, or they continue the same feeder's
+   numbering.
 4. I'm sent to the pair that really carries the feeder pair I asked for, and no other pair in the
    cable is described the same way.
-5. A splice never takes down or moves a line that I didn't name, and never puts a line on a dead
-   pair that I didn't name, since it may be damaged.
+5. A splice never takes down or moves a line that I didn't name. Only `repair` may put a line on a
+   pair that I didn't name.
 6. If I follow the work list from top to bottom, the cable ends up as the new label says, and I
    never connect to a pair that's in use.
 7. If each of my changes can be made in its turn, the splice makes them all, in order.
+8. No step puts a line on a damaged pair, and a damaged pair stays BAD until I clear it.
+9. A repair loses no line, and moves only the lines on the pairs that it names.
+10. A repair is never refused for lack of spares when there are enough.
 
 ## Other rules that a user would notice
-- A feeder's name is ASCII letters and digits, and can't be DEAD. It's written in capitals, and a
-  name that's all digits loses its leading zeros, so 07 and 7 are one feeder. PG07 and PG7 are two.
+- A feeder's name is ASCII letters and digits, and can be anything but DEAD or BAD. It's written in
+  capitals, and a name that's all digits loses its leading zeros, so 07 and 7 are one feeder. PG07
+  and PG7 are two.
 - A label may have spaces around its parts, and runs that could have been merged. `7,5` is read as
-  the single pair `7,5-5`, which is how it's written back. DEAD takes a count, never a range.
+  the single pair `7,5-5`, which is how it's written back. DEAD and BAD take a count, never a range.
 - A cable can be of any size, so its last bundle may be short. Bundles are numbered through the
   whole cable, and don't start again in each super-bundle.
 - A change's target may be a range of the same length, as in `move 10-12 to 51-53`.
@@ -40,6 +32,9 @@
   so that each pair is free in time. Moving a line onto the pair that it's already on is refused.
 - A pair that one change leaves dead can be used by a later one, which is how to swap two lines.
 - The work list has every step of every change, even if a later change undoes one.
+- A repair's items are checked in the order they're written, and before its spares are counted. The
+  first at fault gives the reason. For a feeder range, that's its lowest pair that the cable lacks.
+- `DEAD,3` or `BAD,3` as a repair's item is bad wording, and so is a feeder pair in a `clear`.
 - A color table needs exactly 25 pair colors and at least one bundle color. No section may repeat a
   color, ignoring case, spaces of any kind and invisible characters. A super-bundle past the end of
   the table has a number but no color.
