@@ -51,7 +51,7 @@ spec fn are_live(cable: Cable, pairs: Span) -> Bool {
 
 fn cut(edit job: Job, from: Span) {
   claim job.before == old job.before
-  claim if fails Refusal(reason) { Change.cut(from).is_stopped_by(reason, old job.after, []) }
+  claim if fails Refusal(reason) { Change.cut(from).is_stopped_by(reason, old job.after) }
   claim if succeeds { Change.cut(from).adds_steps(old job.steps, job.steps) }
 
   // It's accepted exactly when all of the named pairs are in the cable, and live.
@@ -72,7 +72,7 @@ fn cut(edit job: Job, from: Span) {
 fn connect(edit job: Job, feeder: Text, numbers: Span, to: Positive) {
   claim job.before == old job.before
   claim if fails Refusal(reason) {
-    Change.connect(feeder, numbers, to).is_stopped_by(reason, old job.after, [])
+    Change.connect(feeder, numbers, to).is_stopped_by(reason, old job.after)
   }
 
   claim if succeeds {
@@ -134,9 +134,7 @@ spec fn has_moved(before: Cable, after: Cable, low: Int, high: Int, shift: Int) 
 
 fn move(edit job: Job, from: Span, to: Positive) {
   claim job.before == old job.before
-  claim if fails Refusal(reason) {
-    Change.move(from, to).is_stopped_by(reason, old job.after, [])
-  }
+  claim if fails Refusal(reason) { Change.move(from, to).is_stopped_by(reason, old job.after) }
 
   claim if succeeds { Change.move(from, to).adds_steps(old job.steps, job.steps) }
 
@@ -198,44 +196,40 @@ spec fn Change.highest_pair(self) -> Int {
   }
 }
 
-// What a pair should carry once all of the changes have been made, in order. Each change is made
-// whole here, where the code makes it a pair at a time.
-spec fn intended(cable: Cable, changes: [Change], pair: Int) -> FeederPair? {
-  change = changes.last() else return cable.carried(pair)
-  earlier = changes[..changes.size - 1]
-  match change {
-    :connect(feeder, numbers, to) if change.lays_on(pair) =>
+// What a pair should carry once the change has been made. It's made whole here, where the code
+// makes it a pair at a time.
+spec fn Change.intended(self, cable: Cable, pair: Int) -> FeederPair? {
+  match self {
+    :connect(feeder, numbers, to) if @lays_on(pair) =>
       Run.live(feeder, numbers).carried(pair - to + 1)
-    :move(from, to) if change.lays_on(pair) => intended(cable, earlier, from.first + pair - to)
-    else => if change.lifts(pair) { none } else { intended(cable, earlier, pair) }
+    :move(from, to) if @lays_on(pair) => cable.carried(from.first + pair - to)
+    else => if @lifts(pair) { none } else { cable.carried(pair) }
   }
 }
 
-// Whether a change has to be accepted, when it follows the `earlier` ones.
-spec fn is_allowed(cable: Cable, earlier: [Change], change: Change) -> Bool {
-  if change is :move(from, to) and to == from.first { return false }
+spec fn Change.is_made(self, before: Cable, after: Cable) -> Bool {
+  every pair: Int { after.carried(pair) == @intended(before, pair) }
+}
 
-  change.highest_pair() <= cable.size and every pair: Int {
-    match intended(cable, earlier, pair) {
-      none => not change.lifts(pair)
-      some(line) => (change.lifts(pair) or not change.lays_on(pair)) and not change.brings_in(line)
+// Whether a change has to be accepted.
+spec fn Change.is_allowed(self, cable: Cable) -> Bool {
+  if self is :move(from, to) and to == from.first { return false }
+
+  @highest_pair() <= cable.size and every pair: Int {
+    match cable.carried(pair) {
+      none => not @lifts(pair)
+      some(line) => (@lifts(pair) or not @lays_on(pair)) and not @brings_in(line)
     }
   }
 }
 
-spec fn are_allowed(cable: Cable, changes: [Change]) -> Bool {
-  every at, change in changes { is_allowed(cable, changes[..at], change) }
-}
-
-// Whether the reason is true once the `earlier` changes have been made, and is about a pair or a
-// line that this change names.
-spec fn Change.is_stopped_by(self, reason: Refusal, cable: Cable, earlier: [Change]) -> Bool {
+// Whether the reason is true of the cable, and is about a pair or a line that this change names.
+spec fn Change.is_stopped_by(self, reason: Refusal, cable: Cable) -> Bool {
   match reason {
     :past_the_end(size) => size == cable.size and @highest_pair() > size
-    :already_dead(pair) =>
-      @lifts(pair) and pair <= cable.size and intended(cable, earlier, pair) is none
-    :in_use(pair, line) => @lays_on(pair) and intended(cable, earlier, pair) == line
-    :already_carried(pair, line) => @brings_in(line) and intended(cable, earlier, pair) == line
+    :already_dead(pair) => @lifts(pair) and pair <= cable.size and cable.carried(pair) is none
+    :in_use(pair, line) => @lays_on(pair) and cable.carried(pair) == line
+    :already_carried(pair, line) => @brings_in(line) and cable.carried(pair) == line
   }
 }
 
@@ -263,13 +257,30 @@ spec fn Change.adds_steps(self, earlier: [Step], steps: [Step]) -> Bool {
     and every at in earlier.size..steps.size { @asks_for(steps[at]) }
 }
 
-// Whether the steps are those of each change in turn.
-spec fn is_work_for(steps: [Step], changes: [Change]) -> Bool {
-  change = changes.last() else return steps.is_empty()
-  start = steps.size - change.line_count()
-  start >= 0
-    and is_work_for(steps[..start], changes[..changes.size - 1])
-    and change.adds_steps(steps[..start], steps)
+fn make(edit job: Job, change: Change) {
+  claim job.before == old job.before
+  claim succeeds == change.is_allowed(old job.after)
+  claim if fails Refusal(reason) { change.is_stopped_by(reason, old job.after) }
+  claim if succeeds { change.is_made(old job.after, job.after) }
+  claim if succeeds { change.adds_steps(old job.steps, job.steps) }
+
+  match change {
+    :cut(from) => cut(edit job, from)
+    :connect(feeder, numbers, to) => connect(edit job, feeder, numbers, to)
+    :move(from, to) => move(edit job, from, to)
+  }
+}
+
+// Whether the job comes of making these changes in order, and nothing else. Each was allowed on the
+// cable that the last one left, and has its steps in the work list even if a later one undoes it.
+spec fn leads_to(cable: Cable, changes: [Change], job: Job) -> Bool {
+  change = changes.last() else return job.after == cable and job.steps.is_empty()
+  any earlier: Job {
+    leads_to(cable, changes[..changes.size - 1], earlier)
+      and change.is_allowed(earlier.after)
+      and change.is_made(earlier.after, job.after)
+      and change.adds_steps(earlier.steps, job.steps)
+  }
 }
 
 // `index` is the change's place in the list, from 0.
@@ -279,29 +290,17 @@ pub data RefusedChange { index: Size, refusal: Refusal }
 pub fn plan(cable: Cable, changes: [Change]) -> Job {
   claim never panics
   claim terminates
-  claim if succeeds { result.before == cable }
+  claim if succeeds { result.before == cable and leads_to(cable, changes, result) }
 
-  // A splice is refused only if one of its changes has to be, and it's the first of those that's
-  // named.
-  claim succeeds == are_allowed(cable, changes)
-  claim if fails RefusedChange { index, .. } {
-    index < changes.size
-      and are_allowed(cable, changes[..index])
-      and not is_allowed(cable, changes[..index], changes[index])
-  }
-
-  // The crew is never given a false reason.
+  // A splice is refused only if one of its changes has to be. It's the first of those that's named,
+  // and the crew is never given a false reason.
   claim if fails RefusedChange { index, refusal } {
-    changes[index].is_stopped_by(refusal, cable, changes[..index])
+    index < changes.size and any earlier: Job {
+      leads_to(cable, changes[..index], earlier)
+        and not changes[index].is_allowed(earlier.after)
+        and changes[index].is_stopped_by(refusal, earlier.after)
+    }
   }
-
-  // Every change is made, in order, and nothing else is.
-  claim if succeeds {
-    every pair: Int { result.after.carried(pair) == intended(cable, changes, pair) }
-  }
-
-  // The work list has every step of every change, even if a later change undoes one.
-  claim if succeeds { is_work_for(result.steps, changes) }
 
   // The crew is never sent to a pair that no change names, even to borrow it and put it back.
   claim if succeeds {
@@ -334,19 +333,9 @@ pub fn plan(cable: Cable, changes: [Change]) -> Job {
 
   var job = Job(cable)
   for index, change in changes {
-    invariant every pair: Int {
-      job.after.carried(pair) == intended(cable, changes[..index], pair)
-    }
+    invariant leads_to(cable, changes[..index], job)
 
-    {
-      match change {
-        :cut(from) => cut(edit job, from)
-        :connect(feeder, numbers, to) => connect(edit job, feeder, numbers, to)
-        :move(from, to) => move(edit job, from, to)
-      }
-    } catch refusal {
-      fail RefusedChange { index, refusal }
-    }
+    make(edit job, change) catch refusal { fail RefusedChange { index, refusal } }
   }
 
   job
