@@ -1,6 +1,6 @@
 // A cable, and what each of its pairs carries. Only this module can make or change one, so its
 // claims hold for every label that the program prints.
-import ./runs { FeederPair, Positive, Run, may_merge }
+import ./runs { Content, FeederPair, Positive, Run, may_merge }
 
 pub spec fn total(label: [Run]) -> Int {
   claim result >= 0
@@ -8,11 +8,11 @@ pub spec fn total(label: [Run]) -> Int {
   label.sum(run => run.size())
 }
 
-// What a label means: the feeder pair that it puts on the cable's pair with this number.
-pub spec fn carried_by(label: [Run], pair: Int) -> FeederPair? {
-  claim if result is not none { 1 <= pair <= total(label) }
+// What a label means: what it puts on the cable's pair with this number.
+pub spec fn carried_by(label: [Run], pair: Int) -> Content {
+  claim if result is not :dead { 1 <= pair <= total(label) }
 
-  last = label.last() else return none
+  last = label.last() else return :dead
   earlier = label[..label.size - 1]
   if pair <= total(earlier) {
     carried_by(earlier, pair)
@@ -23,7 +23,7 @@ pub spec fn carried_by(label: [Run], pair: Int) -> FeederPair? {
 
 pub spec fn has_no_repeat(label: [Run]) -> Bool {
   every a: Int, b: Int {
-    if carried_by(label, a) is not none and carried_by(label, a) == carried_by(label, b) { a == b }
+    if carried_by(label, a) is :live(_) and carried_by(label, a) == carried_by(label, b) { a == b }
   }
 }
 
@@ -76,12 +76,12 @@ data Sighting { line: FeederPair, pair: Positive }
 // Looks in a label for any of the feeder pairs in `wanted`.
 fn search(label: [Run], wanted: Run) -> Sighting? {
   claim if result is some(found) {
-    wanted.has(found.line) and carried_by(label, found.pair) == found.line
+    wanted.has(found.line) and carried_by(label, found.pair) == :live(found.line)
   }
 
   claim if result is none {
     every pair: Int {
-      if carried_by(label, pair) is some(line) { not wanted.has(line) }
+      if carried_by(label, pair) is :live(line) { not wanted.has(line) }
     }
   }
 
@@ -129,8 +129,8 @@ pub fn Cable.new(size: Positive, written: [Run]) -> Cable {
       spec again = total(label) + run.place_of(found.line)
       proof later_runs_change_nothing(written, at)
       proof later_runs_change_nothing(written, at + 1)
-      prove carried_by(written, found.pair) == found.line
-      prove carried_by(written, again) == found.line and found.pair < again <= size
+      prove carried_by(written, found.pair) == :live(found.line)
+      prove carried_by(written, again) == :live(found.line) and found.pair < again <= size
       fail Mismatch.repeated(found.line)
     }
 
@@ -140,20 +140,19 @@ pub fn Cable.new(size: Positive, written: [Run]) -> Cable {
   Cable { size, label }
 }
 
-pub spec fn Cable.carried(self, pair: Int) -> FeederPair? { carried_by(@label, pair) }
+pub spec fn Cable.carried(self, pair: Int) -> Content { carried_by(@label, pair) }
 
 // Returns the number of the cable's pair that carries a feeder pair.
 pub fn Cable.find(self, line: FeederPair) -> Positive? {
-  claim if result is some(pair) { pair <= @size and @carried(pair) == line }
+  claim if result is some(pair) { pair <= @size and @carried(pair) == :live(line) }
   claim if result is none {
-    every pair: Int { @carried(pair) != line }
+    every pair: Int { @carried(pair) != :live(line) }
   }
 
-  search(@label, Run.of_one(line))?.pair
+  search(@label, Run.of_one(:live(line)))?.pair
 }
 
-// Returns the feeder pair that one of the cable's pairs carries, or none if it's dead.
-pub fn Cable.line_on(self, pair: Positive) -> FeederPair? {
+pub fn Cable.content_of(self, pair: Positive) -> Content {
   require pair <= @size
   claim result == @carried(pair)
 
@@ -163,8 +162,9 @@ pub fn Cable.line_on(self, pair: Positive) -> FeederPair? {
 
     if pair - passed <= run.size() {
       proof later_runs_change_nothing(@label, at + 1)
-      :live(feeder, numbers) = run else return none
-      return FeederPair { feeder, number: numbers.first + (pair - passed - 1) }
+      if run is :bad(_) { return :bad }
+      :live(feeder, numbers) = run else return :dead
+      return :live(FeederPair { feeder, number: numbers.first + (pair - passed - 1) })
     }
 
     passed += run.size()
@@ -174,13 +174,13 @@ pub fn Cable.line_on(self, pair: Positive) -> FeederPair? {
 }
 
 // Returns the label with one pair changed, which may split a run or let its neighbors merge.
-fn relabeled(label: [Run], pair: Positive, line: FeederPair?) -> List<Run> {
+fn relabeled(label: [Run], pair: Positive, content: Content) -> List<Run> {
   proved require total(label) <= Int.max_value()
   claim never panics
   claim total(result) == total(label) and is_merged(result)
   claim every other: Int {
     carried_by(result, other)
-      == if other == pair and pair <= total(label) { line } else { carried_by(label, other) }
+      == if other == pair and pair <= total(label) { content } else { carried_by(label, other) }
   }
 
   var rewritten = List<Run>(), passed = 0
@@ -188,13 +188,13 @@ fn relabeled(label: [Run], pair: Positive, line: FeederPair?) -> List<Run> {
     invariant passed == total(label[..at]) and passed == total(rewritten) and is_merged(rewritten)
     invariant every other: Int {
       carried_by(rewritten, other)
-        == if other == pair and pair <= passed { line } else { carried_by(label[..at], other) }
+        == if other == pair and pair <= passed { content } else { carried_by(label[..at], other) }
     }
 
     place = pair - passed
     if 1 <= place <= run.size() {
       if place > 1 { append(edit rewritten, run.part(0, place - 1)) }
-      append(edit rewritten, Run.of_one(line))
+      append(edit rewritten, Run.of_one(content))
       if place < run.size() { append(edit rewritten, run.part(place, run.size() - place)) }
     } else {
       append(edit rewritten, run)
@@ -206,14 +206,13 @@ fn relabeled(label: [Run], pair: Positive, line: FeederPair?) -> List<Run> {
   rewritten
 }
 
-// Makes one pair carry `line`, or go dead if that's none.
-pub fn Cable.set(edit self, pair: Positive, line: FeederPair?) {
+pub fn Cable.set(edit self, pair: Positive, content: Content) {
   proved require pair <= @size
-  proved require line is none or every other: Int { @carried(other) != line }
+  proved require content is not :live(_) or every other: Int { @carried(other) != content }
   claim @size == old @size
   claim every other: Int {
-    @carried(other) == if other == pair { line } else { (old self).carried(other) }
+    @carried(other) == if other == pair { content } else { (old self).carried(other) }
   }
 
-  @label = relabeled(@label, pair, line)
+  @label = relabeled(@label, pair, content)
 }

@@ -15,13 +15,13 @@ test "decodes the spec's label in both directions" {
     (100, line_of("7", 25)),
   )
 
-  expect cable.line_on(pair) == line
+  expect cable.content_of(pair) == :live(line)
   expect cable.find(line) == pair
 }
 
 test "dead pairs carry nothing, and other feeder pairs aren't found" {
   cable = cable_of(100, "12,101-150;DEAD,25;7,1-25")
-  expect cable.line_on(each(51, 75)) is none
+  expect cable.content_of(each(51, 75)) is :dead
   expect cable.find(each(line_of("12", 100), line_of("12", 151), line_of("7", 101))) is none
 }
 
@@ -44,6 +44,12 @@ test "dead runs merge, and so do runs that continue a feeder's numbering" {
   expect labels.format(cable.label) == "DEAD,5;7,1-15"
 }
 
+test "bad runs merge with each other, and never with dead ones" {
+  cable = cable_of(10, "DEAD,2;BAD,1;BAD,3;DEAD,3;BAD,1")
+  expect labels.format(cable.label) == "DEAD,2;BAD,4;DEAD,3;BAD,1"
+  expect cable.content_of(each(3, 6, 10)) is :bad
+}
+
 test "other neighbors stay apart" {
   label = each("7,1-5;8,6-10", "7,1-5;7,7-11", "7,6-10;7,1-5", "7,1-4;DEAD,1;7,5-9")
   expect labels.format(cable_of(10, label).label) == label
@@ -52,8 +58,8 @@ test "other neighbors stay apart" {
 test "the largest numbers don't overflow" {
   cable = cable_of(largest, "7,{largest};7,1-{largest - 1}")
   expect cable.find(line_of("7", largest - 1)) == largest
-  expect cable.line_on(1) == line_of("7", largest)
-  expect cable.line_on(largest) == line_of("7", largest - 1)
+  expect cable.content_of(1) == :live(line_of("7", largest))
+  expect cable.content_of(largest) == :live(line_of("7", largest - 1))
 }
 
 test "cutting a pair dead splits its run, and restoring it merges the run again" {
@@ -64,8 +70,8 @@ test "cutting a pair dead splits its run, and restoring it merges the run again"
     (7, 5, "DEAD,2;7,1-4;DEAD,4"),
   )
 
-  cable.set(pair, none)
+  cable.set(pair, :dead)
   expect labels.format(cable.label) == label
-  cable.set(pair, line_of("7", number))
+  cable.set(pair, :live(line_of("7", number)))
   expect labels.format(cable.label) == "DEAD,2;7,1-5;DEAD,3"
 }

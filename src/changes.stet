@@ -2,7 +2,7 @@
 import ./cables { Cable }
 import ./jobs { Job, Refusal, Step }
 import ./labels
-import ./runs { FeederPair, Positive, Run, Span }
+import ./runs { Content, FeederPair, Positive, Run, Span }
 
 // `to` is the first of the cable's pairs that the lines go to, and the rest follow in order.
 pub type Change =
@@ -29,7 +29,7 @@ pub fn parse(text: Str) -> Change {
     ["connect", lines, "to", target] => {
       (name, some(range)) = lines.cut(',') else fail Mistake.not_a_change
       feeder = labels.parse_feeder(name)
-      if feeder == labels.dead_word { fail Mistake.not_a_change }
+      if labels.is_reserved(feeder) { fail Mistake.not_a_change }
       numbers = labels.parse_span(range)
       :connect(feeder, numbers, parse_target(target, numbers.size()))
     }
@@ -46,7 +46,7 @@ fn check_fits(job: Job, first: Positive, count: Positive) {
 }
 
 spec fn are_live(cable: Cable, pairs: Span) -> Bool {
-  every pair in pairs.first..=pairs.last { cable.carried(pair) is not none }
+  every pair in pairs.first..=pairs.last { cable.carried(pair) is :live(_) }
 }
 
 fn cut(edit job: Job, from: Span) {
@@ -61,7 +61,7 @@ fn cut(edit job: Job, from: Span) {
   claim if succeeds {
     every pair: Int {
       job.after.carried(pair)
-        == if from.first <= pair <= from.last { none } else { (old job.after).carried(pair) }
+        == if from.first <= pair <= from.last { :dead } else { (old job.after).carried(pair) }
     }
   }
 
@@ -83,8 +83,10 @@ fn connect(edit job: Job, feeder: Text, numbers: Span, to: Positive) {
   spec last = to + numbers.last - numbers.first
   claim succeeds
     == (last <= (old job.after).size and every pair: Int {
-      if (old job.after).carried(pair) is some(line) {
-        not (to <= pair <= last) and not Run.live(feeder, numbers).has(line)
+      match (old job.after).carried(pair) {
+        :dead => true
+        :bad => not (to <= pair <= last)
+        :live(line) => not (to <= pair <= last) and not Run.live(feeder, numbers).has(line)
       }
     })
 
@@ -92,7 +94,7 @@ fn connect(edit job: Job, feeder: Text, numbers: Span, to: Positive) {
   claim if succeeds {
     every pair: Int {
       if 0 <= pair - to < numbers.size() {
-        (old job.after).carried(pair) is none
+        (old job.after).carried(pair) is :dead
           and job.after.carried(pair) == Run.live(feeder, numbers).carried(pair - to + 1)
       } else {
         job.after.carried(pair) == (old job.after).carried(pair)
@@ -109,7 +111,7 @@ fn connect(edit job: Job, feeder: Text, numbers: Span, to: Positive) {
       }
 
     invariant every pair: Int {
-      if (old job.after).carried(pair) is some(line) and line.feeder == feeder {
+      if (old job.after).carried(pair) is :live(line) and line.feeder == feeder {
         not (numbers.first <= line.number < numbers.first + done)
       }
     }
@@ -125,9 +127,9 @@ spec fn has_moved(before: Cable, after: Cable, low: Int, high: Int, shift: Int) 
     was = before.carried(pair)
     is_source = low <= pair <= high
     if low <= pair - shift <= high {
-      (was is none or is_source) and after.carried(pair) == before.carried(pair - shift)
+      (was is :dead or is_source) and after.carried(pair) == before.carried(pair - shift)
     } else {
-      after.carried(pair) == if is_source { none } else { was }
+      after.carried(pair) == if is_source { :dead } else { was }
     }
   }
 }
@@ -146,7 +148,7 @@ fn move(edit job: Job, from: Span, to: Positive) {
       and max(from.last, last) <= (old job.after).size
       and are_live(old job.after, from)
       and every pair in to..=last {
-        (old job.after).carried(pair) is none or from.first <= pair <= from.last
+        (old job.after).carried(pair) is :dead or from.first <= pair <= from.last
       })
 
   claim if succeeds {
@@ -168,7 +170,7 @@ fn move(edit job: Job, from: Span, to: Positive) {
 
     invariant every pair in from.first..=from.last {
       is_done = if is_highest_first { pair > from.last - done } else { pair < from.first + done }
-      if is_done { (old job.after).carried(pair) is not none }
+      if is_done { (old job.after).carried(pair) is :live(_) }
     }
 
     pair = if is_highest_first { from.last - done } else { from.first + done }
@@ -198,12 +200,12 @@ spec fn Change.highest_pair(self) -> Int {
 
 // What a pair should carry once the change has been made. It's made whole here, where the code
 // makes it a pair at a time.
-spec fn Change.intended(self, cable: Cable, pair: Int) -> FeederPair? {
+spec fn Change.intended(self, cable: Cable, pair: Int) -> Content {
   match self {
     :connect(feeder, numbers, to) if @lays_on(pair) =>
       Run.live(feeder, numbers).carried(pair - to + 1)
     :move(from, to) if @lays_on(pair) => cable.carried(from.first + pair - to)
-    else => if @lifts(pair) { none } else { cable.carried(pair) }
+    else => if @lifts(pair) { :dead } else { cable.carried(pair) }
   }
 }
 
@@ -217,8 +219,9 @@ spec fn Change.is_allowed(self, cable: Cable) -> Bool {
 
   @highest_pair() <= cable.size and every pair: Int {
     match cable.carried(pair) {
-      none => not @lifts(pair)
-      some(line) => (@lifts(pair) or not @lays_on(pair)) and not @brings_in(line)
+      :dead => not @lifts(pair)
+      :bad => not @lifts(pair) and not @lays_on(pair)
+      :live(line) => (@lifts(pair) or not @lays_on(pair)) and not @brings_in(line)
     }
   }
 }
@@ -227,9 +230,10 @@ spec fn Change.is_allowed(self, cable: Cable) -> Bool {
 spec fn Change.is_stopped_by(self, reason: Refusal, cable: Cable) -> Bool {
   match reason {
     :past_the_end(size) => size == cable.size and @highest_pair() > size
-    :already_dead(pair) => @lifts(pair) and pair <= cable.size and cable.carried(pair) is none
-    :in_use(pair, line) => @lays_on(pair) and cable.carried(pair) == line
-    :already_carried(pair, line) => @brings_in(line) and cable.carried(pair) == line
+    :already_dead(pair) => @lifts(pair) and pair <= cable.size and cable.carried(pair) is :dead
+    :damaged(pair) => (@lifts(pair) or @lays_on(pair)) and cable.carried(pair) is :bad
+    :in_use(pair, line) => @lays_on(pair) and cable.carried(pair) == :live(line)
+    :already_carried(pair, line) => @brings_in(line) and cable.carried(pair) == :live(line)
   }
 }
 
@@ -237,7 +241,7 @@ spec fn Change.asks_for(self, step: Step) -> Bool {
   match (self, step) {
     (:cut(_), :cut(_, source)) => @lifts(source)
     (:connect(feeder, numbers, to), :connect(line, target)) =>
-      Run.live(feeder, numbers).carried(target - to + 1) == line
+      Run.live(feeder, numbers).carried(target - to + 1) == :live(line)
     (:move(from, to), :move(_, source, target)) =>
       @lifts(source) and target - to == source - from.first
     else => false
@@ -316,8 +320,8 @@ pub fn plan(cable: Cable, changes: [Change]) -> Job {
   // A dead pair may be damaged, so it stays dead unless a change says to put a line on it.
   claim if succeeds {
     every pair: Int {
-      if cable.carried(pair) is none and not changes.any(change => change.lays_on(pair)) {
-        result.after.carried(pair) is none
+      if cable.carried(pair) is :dead and not changes.any(change => change.lays_on(pair)) {
+        result.after.carried(pair) is :dead
       }
     }
   }
@@ -325,7 +329,7 @@ pub fn plan(cable: Cable, changes: [Change]) -> Job {
   // A working line stays on its pair, unless a change says to cut or move that pair.
   claim if succeeds {
     every pair: Int {
-      if cable.carried(pair) is not none and not changes.any(change => change.lifts(pair)) {
+      if cable.carried(pair) is :live(_) and not changes.any(change => change.lifts(pair)) {
         result.after.carried(pair) == cable.carried(pair)
       }
     }

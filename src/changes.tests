@@ -80,7 +80,8 @@ test "anything else isn't a change" {
 
 expect parse("connect DEAD,51-53 to 10") fails Mistake.not_a_change
 
-test "DEAD can't be connected, whatever follows it" (first: u64, last: u64?) {
+test "DEAD and BAD can't be connected, whatever follows" (first: u64, last: u64?) {
   numbers = if last is some(number) { "{first}-{number}" } else { "{first}" }
-  expect parse("connect {each("DEAD", "dead")},{numbers} to 1") fails Mistake.not_a_change
+  word = each("DEAD", "dead", "BAD", "bad")
+  expect parse("connect {word},{numbers} to 1") fails Mistake.not_a_change
 }

@@ -1,7 +1,7 @@
 // A splicing job: its work list, and the cable that the list leaves. The cable only changes along
 // with a step in the list, so the two can't disagree.
 import ./cables { Cable }
-import ./runs { FeederPair, Positive }
+import ./runs { Content, FeederPair, Positive }
 
 pub type Step =
   | cut(line: FeederPair, from: Positive)
@@ -16,29 +16,35 @@ pub spec fn Step.touches(self, pair: Int) -> Bool {
 }
 
 // What a pair carries once a crew has followed the steps.
-pub spec fn carried_after(cable: Cable, steps: [Step], pair: Int) -> FeederPair? {
+pub spec fn carried_after(cable: Cable, steps: [Step], pair: Int) -> Content {
   step = steps.last() else return cable.carried(pair)
   had = carried_after(cable, steps[..steps.size - 1], pair)
   match step {
-    :cut(_, from) => if pair == from { none } else { had }
-    :connect(line, to) => if pair == to { line } else { had }
-    :move(line, from, to) => if pair == to { line } else if pair == from { none } else { had }
+    :cut(_, from) => if pair == from { :dead } else { had }
+    :connect(line, to) => if pair == to { :live(line) } else { had }
+    :move(line, from, to) => if pair == to {
+      :live(line)
+    } else if pair == from {
+      :dead
+    } else {
+      had
+    }
   }
 }
 
-// At each step, the crew finds the line where the step says it is, and connects to a dead pair. No
-// step brings in a line that the cable already has.
+// At each step, the crew finds the line where the step says it is, and connects to a dead pair,
+// never a bad one. No step brings in a line that the cable already has.
 pub spec fn is_safe(cable: Cable, steps: [Step]) -> Bool {
   step = steps.last() else return true
   done = steps[..steps.size - 1]
   is_safe(cable, done) and match step {
-    :cut(line, from) => carried_after(cable, done, from) == line
+    :cut(line, from) => carried_after(cable, done, from) == :live(line)
     :connect(line, to) => to <= cable.size
-      and carried_after(cable, done, to) is none
-      and every pair: Int { carried_after(cable, done, pair) != line }
-    :move(line, from, to) => carried_after(cable, done, from) == line
+      and carried_after(cable, done, to) is :dead
+      and every pair: Int { carried_after(cable, done, pair) != :live(line) }
+    :move(line, from, to) => carried_after(cable, done, from) == :live(line)
       and to <= cable.size
-      and carried_after(cable, done, to) is none
+      and carried_after(cable, done, to) is :dead
   }
 }
 
@@ -54,6 +60,7 @@ pub type Job {
 pub type Refusal =
   | past_the_end(size: Positive)
   | already_dead(pair: Positive)
+  | damaged(pair: Positive)
   | in_use(pair: Positive, line: FeederPair)
   | already_carried(pair: Positive, line: FeederPair)
 
@@ -62,6 +69,7 @@ pub Refusal is Shown {
     match self {
       :past_the_end(size) => "the cable ends at pair {size}"
       :already_dead(pair) => "pair {pair} is dead"
+      :damaged(pair) => "pair {pair} is damaged"
       :in_use(pair, line) => "pair {pair} is in use by {line}"
       :already_carried(pair, line) => "{line} is already on pair {pair}"
     }
@@ -75,25 +83,33 @@ pub fn Job.new(cable: Cable) -> Job {
 }
 
 fn Job.line_to_lift(self, pair: Positive) -> FeederPair {
-  @after.line_on(pair) else fail Refusal.already_dead(pair)
+  match @after.content_of(pair) {
+    :dead => fail Refusal.already_dead(pair)
+    :bad => fail Refusal.damaged(pair)
+    :live(line) => line
+  }
 }
 
 fn Job.check_is_free(self, pair: Positive) {
-  if @after.line_on(pair) is some(line) { fail Refusal.in_use(pair, line) }
+  match @after.content_of(pair) {
+    :dead => {}
+    :bad => fail Refusal.damaged(pair)
+    :live(line) => fail Refusal.in_use(pair, line)
+  }
 }
 
 pub fn Job.cut(edit self, from: Positive) {
   require from <= @after.size
   claim @before == old @before
-  claim succeeds == ((old @after).carried(from) is not none)
+  claim succeeds == ((old @after).carried(from) is :live(_))
   claim if succeeds {
     every pair: Int {
-      @after.carried(pair) == if pair == from { none } else { (old @after).carried(pair) }
+      @after.carried(pair) == if pair == from { :dead } else { (old @after).carried(pair) }
     }
   }
 
   line = @line_to_lift(from)
-  @after.set(from, none)
+  @after.set(from, :dead)
   @steps.push(:cut(line, from))
 }
 
@@ -101,30 +117,31 @@ pub fn Job.connect(edit self, line: FeederPair, to: Positive) {
   require to <= @after.size
   claim @before == old @before
   claim succeeds
-    == ((old @after).carried(to) is none and every pair: Int { (old @after).carried(pair) != line })
+    == ((old @after).carried(to) is :dead
+      and every pair: Int { (old @after).carried(pair) != :live(line) })
   claim if succeeds {
     every pair: Int {
-      @after.carried(pair) == if pair == to { line } else { (old @after).carried(pair) }
+      @after.carried(pair) == if pair == to { :live(line) } else { (old @after).carried(pair) }
     }
   }
 
   @check_is_free(to)
   if @after.find(line) is some(pair) { fail Refusal.already_carried(pair, line) }
-  @after.set(to, line)
+  @after.set(to, :live(line))
   @steps.push(:connect(line, to))
 }
 
 pub fn Job.move(edit self, from: Positive, to: Positive) {
   require from <= @after.size and to <= @after.size
   claim @before == old @before
-  claim succeeds == ((old @after).carried(from) is not none and (old @after).carried(to) is none)
+  claim succeeds == ((old @after).carried(from) is :live(_) and (old @after).carried(to) is :dead)
   claim if succeeds {
     every pair: Int {
       @after.carried(pair)
         == if pair == to {
           (old @after).carried(from)
         } else if pair == from {
-          none
+          :dead
         } else {
           (old @after).carried(pair)
         }
@@ -133,7 +150,7 @@ pub fn Job.move(edit self, from: Positive, to: Positive) {
 
   line = @line_to_lift(from)
   @check_is_free(to)
-  @after.set(from, none)
-  @after.set(to, line)
+  @after.set(from, :dead)
+  @after.set(to, :live(line))
   @steps.push(:move(line, from, to))
 }

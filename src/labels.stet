@@ -3,11 +3,13 @@
 import ./runs { FeederPair, Positive, Run, Span }
 
 pub const dead_word = "DEAD"
+pub const bad_word = "BAD"
 
 pub table Mistake | advice: Str {
-  not_a_run       | "expected FEEDER,FIRST-LAST or DEAD,COUNT"
+  not_a_run       | "expected FEEDER,FIRST-LAST or DEAD,COUNT or BAD,COUNT"
   bad_feeder      | "a feeder's name is made of letters and digits"
-  bad_count       | "DEAD takes a count of at least 1, as in DEAD,25"
+  uncounted_dead  | "DEAD takes a count of at least 1, as in DEAD,25"
+  uncounted_bad   | "BAD takes a count of at least 1, as in BAD,3"
   bad_number      | "a pair's number is a whole number from 1 up"
   too_large       | "a number is too large"
   backward        | "a range goes from its lower number to its higher one"
@@ -49,12 +51,19 @@ pub fn parse_feeder(text: Str) -> Text {
   name[min(name.skip(0, "0"), name.size - 1)..]
 }
 
+// Whether a name that parse_feeder gave is one that no feeder can have.
+pub fn is_reserved(name: Str) -> Bool { name == dead_word or name == bad_word }
+
 fn parse_run(text: Str) -> Run {
   (name, some(numbers)) = text.cut(',') else fail Mistake.not_a_run
   feeder = parse_feeder(name)
-  if feeder != dead_word { return :live(feeder, parse_span(numbers)) }
-  count = parse_number(numbers) catch :bad_number { fail Mistake.bad_count }
-  :dead(count)
+  if feeder == dead_word {
+    :dead(parse_number(numbers) catch :bad_number { fail Mistake.uncounted_dead })
+  } else if feeder == bad_word {
+    :bad(parse_number(numbers) catch :bad_number { fail Mistake.uncounted_bad })
+  } else {
+    :live(feeder, parse_span(numbers))
+  }
 }
 
 // Reads one feeder pair, such as "12,117".
@@ -80,6 +89,7 @@ pub fn parse(label: Str) -> List<Run> {
 fn format_run(run: Run) -> Text {
   match run {
     :dead(count) => "{dead_word},{count}"
+    :bad(count) => "{bad_word},{count}"
     :live(feeder, numbers) => "{feeder},{numbers.first}-{numbers.last}"
   }
 }

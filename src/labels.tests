@@ -10,6 +10,10 @@ test "spaces, case and leading zeros make no difference" {
   expect format(parse(" 012 , 01 - 5 ; dead,02;pg07,9;000,1")) == "12,1-5;DEAD,2;PG07,9-9;0,1-1"
 }
 
+test "BAD is read like DEAD, and a name that only has it inside is a feeder's" {
+  expect format(parse(" bad , 03 ;Bad,1;BAD1,2;0BAD,4")) == "BAD,3;BAD,1;BAD1,2-2;0BAD,4-4"
+}
+
 test "a mistake is named, with the run that has it" {
   (written, mistake) = each(
     ("", Mistake.not_a_run),
@@ -17,8 +21,10 @@ test "a mistake is named, with the run that has it" {
     (",1-5", Mistake.bad_feeder),
     ("1 2,1-5", Mistake.bad_feeder),
     ("é,1-5", Mistake.bad_feeder),
-    ("DEAD,0", Mistake.bad_count),
-    ("DEAD,51-75", Mistake.bad_count),
+    ("DEAD,0", Mistake.uncounted_dead),
+    ("DEAD,51-75", Mistake.uncounted_dead),
+    ("BAD,0", Mistake.uncounted_bad),
+    ("bad,3-3", Mistake.uncounted_bad),
     ("12,0-5", Mistake.bad_number),
     ("12,1-", Mistake.bad_number),
     ("12,-5", Mistake.bad_number),
@@ -27,6 +33,7 @@ test "a mistake is named, with the run that has it" {
     ("12,1-5,7", Mistake.bad_number),
     ("12,1-9223372036854775808", Mistake.too_large),
     ("DEAD,9223372036854775808", Mistake.too_large),
+    ("BAD,9223372036854775808", Mistake.too_large),
     ("12,5-4", Mistake.backward),
   )
 
@@ -34,7 +41,7 @@ test "a mistake is named, with the run that has it" {
 }
 
 test "what's written reads back the same" (count: Positive, number: u16, spans: List<Span>) {
-  var label: List<Run> = [:dead(count)]
+  var label: List<Run> = [:dead(count), :bad(count)]
   for at, span in spans {
     label.push(:live(if at % 2 == 0 { "{number}" } else { "PG{number}" }, span))
   }

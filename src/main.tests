@@ -42,7 +42,7 @@ test "find names the super-bundle in a cable of more than 600 pairs" with scenar
 }
 
 test "find takes just one live pair" with scenarios {
-  wanted = each("12", "12,0", "12,101-102", "DEAD,1")
+  wanted = each("12", "12,0", "12,101-102", "DEAD,1", "BAD,1")
   with_tool(() => {
     expect run_command("find {spec_cable} {wanted}")
       == failed(2, "expected one feeder pair, such as 12,117, but got \"{wanted}\"")
@@ -69,6 +69,22 @@ test "show lists every pair under its bundle" with scenarios {
         26  White/Blue     DEAD
         27  White/Orange   PG1,9
       """
+  })
+}
+
+test "show tells damaged pairs from dead ones" with scenarios {
+  with_tool(() => {
+    expect run_command("show --size 6 '7,1;bad,1;BAD,2;DEAD,1;DEAD,1'") == printed("""
+      Label: 7,1-1;BAD,3;DEAD,2
+
+      bundle 1 (White/Blue)
+        1  White/Blue     7,1
+        2  White/Orange   BAD
+        3  White/Green    BAD
+        4  White/Brown    BAD
+        5  White/Slate    DEAD
+        6  Red/Blue       DEAD
+      """)
   })
 }
 
@@ -130,6 +146,21 @@ test "if any change is refused, no label or work is printed" with scenarios {
   })
 }
 
+test "a damaged pair can't be given a line, cut or moved" with scenarios {
+  change = each(
+    "move 1-2 to 3",
+    "move 6 to 4",
+    "connect 9,1-2 to 3",
+    "cut 4",
+    "move 4 to 3",
+    "move 4 to 4",
+  )
+  with_tool(() => {
+    expect run_command("splice --size 6 '7,1-2;DEAD,1;BAD,2;8,1' '{change}'")
+      == failed(1, "change 1, \"{change}\": pair 4 is damaged")
+  })
+}
+
 test "splice needs changes that it can read" with scenarios {
   with_tool(() => {
     expect run_command("splice {spec_cable} 'move 1-2 to 51-53'") == failed(
@@ -148,8 +179,10 @@ test "a label that breaks a rule is refused" with scenarios {
       == failed(2, "the label's runs add up to 50, but the cable's size is 100")
     expect run_command("find --size 10 '7,1-5;7,5-9' 7,1")
       == failed(2, "the label has feeder pair 7,5 twice")
-    expect run_command("show --size 10 '7,1-5;DEAD'")
-      == failed(2, "run 2 of the label, \"DEAD\": expected FEEDER,FIRST-LAST or DEAD,COUNT")
+    expect run_command("show --size 10 '7,1-5;DEAD'") == failed(
+      2,
+      "run 2 of the label, \"DEAD\": expected FEEDER,FIRST-LAST or DEAD,COUNT or BAD,COUNT",
+    )
     expect run_command("show 7,1-5").exit_code == 2
     expect run_command("show --size 0 7,1-5").exit_code == 2
   })

@@ -21,7 +21,12 @@ pub fn list_pairs<E>(cable: Cable, color_table: ColorTable, print: fn(Str) fails
     if (pair - 1) % pairs_per_bundle == 0 { print("\n{place.bundle}") }
 
     number = "{pair}".pad_start(number_width)
-    carried = if cable.line_on(pair) is some(line) { "{line}" } else { labels.dead_word }
+    carried: Text = match cable.content_of(pair) {
+      :dead => labels.dead_word
+      :bad => labels.bad_word
+      :live(line) => "{line}"
+    }
+
     print("  {number}  {unicode.pad_end(place.wires, wires_width)}  {carried}")
   }
 }

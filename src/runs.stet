@@ -9,36 +9,43 @@ pub data FeederPair { feeder: Text, number: Positive }
 // The numbers from `first` to `last`, including both.
 pub data Span { first: Positive, last: Positive } where first <= last
 
+// What one of a cable's pairs carries. A bad pair has no line either, but it's damaged, so only a
+// dead one can be given a line.
+pub type Content = dead | bad | live(line: FeederPair)
+
 // Some neighboring pairs of a cable, which carry nothing, or a span of one feeder's pairs in order.
-pub type Run = dead(count: Positive) | live(feeder: Text, numbers: Span)
+pub type Run = dead(count: Positive) | bad(count: Positive) | live(feeder: Text, numbers: Span)
 
 pub fn Span.size(self) -> Positive { @last - @first + 1 }
 
-// The run of a single pair, which is dead if it has no line.
-pub fn Run.of_one(line: FeederPair?) -> Run {
-  some(FeederPair { feeder, number }) = line else return :dead(1)
-  :live(feeder, Span { first: number, last: number })
+// The run of a single pair.
+pub fn Run.of_one(content: Content) -> Run {
+  match content {
+    :dead => :dead(1)
+    :bad => :bad(1)
+    :live(FeederPair { feeder, number }) => :live(feeder, Span { first: number, last: number })
+  }
 }
 
 pub fn Run.size(self) -> Positive {
   // The claims about labels count by this too, so it's tied here to what a run says.
   claim match self {
-    :dead(count) => result == count
-    :live(..) => every place: Int { (@carried(place) is not none) == (1 <= place <= result) }
+    :dead(count) | :bad(count) => result == count
+    :live(..) => every place: Int { (@carried(place) is :live(_)) == (1 <= place <= result) }
   }
 
   match self {
-    :dead(count) => count
+    :dead(count) | :bad(count) => count
     :live(_, numbers) => numbers.size()
   }
 }
 
-// What the run's pair at `place` carries, counting from 1. It's none if that pair is dead, or isn't
-// in the run.
-pub spec fn Run.carried(self, place: Int) -> FeederPair? {
-  :live(feeder, numbers) = self else return none
+// What the run's pair at `place` carries, counting from 1. A place outside the run counts as dead.
+pub spec fn Run.carried(self, place: Int) -> Content {
+  if self is :bad(count) and 1 <= place <= count { return :bad }
+  :live(feeder, numbers) = self else return :dead
   number = numbers.first + place - 1
-  if numbers.first <= number <= numbers.last { FeederPair { feeder, number } } else { none }
+  if numbers.first <= number <= numbers.last { :live(FeederPair { feeder, number }) } else { :dead }
 }
 
 pub spec fn Run.has(self, line: FeederPair) -> Bool {
@@ -50,7 +57,7 @@ pub spec fn Run.has(self, line: FeederPair) -> Bool {
 // Where a feeder pair is in a run that has it, counting from 1.
 pub fn Run.place_of(self, line: FeederPair) -> Positive {
   proved require @has(line)
-  claim @carried(result) == line
+  claim @carried(result) == :live(line)
 
   :live(_, numbers) = self else panic("a dead run has no feeder pairs")
   line.number - numbers.first + 1
@@ -61,9 +68,10 @@ pub fn Run.part(self, skipped: Int, count: Positive) -> Run {
   require 0 <= skipped <= @size() - count
   claim result.size() == count
   claim every place: Int {
-    result.carried(place) == if 1 <= place <= count { @carried(skipped + place) } else { none }
+    result.carried(place) == if 1 <= place <= count { @carried(skipped + place) } else { :dead }
   }
 
+  if self is :bad(_) { return :bad(count) }
   :live(feeder, numbers) = self else return :dead(count)
   first = numbers.first + skipped
   :live(feeder, Span { first, last: first + (count - 1) })
@@ -82,10 +90,10 @@ pub fn Run.shared_with(self, other: Run) -> FeederPair? {
   FeederPair { feeder, number }
 }
 
-// Rule 3, in the spec's words.
+// Rule 3 of NOTES.md.
 pub spec fn may_merge(earlier: Run, later: Run) -> Bool {
   match (earlier, later) {
-    (:dead(_), :dead(_)) => true
+    (:dead(_), :dead(_)) | (:bad(_), :bad(_)) => true
     (:live(a, a_numbers), :live(b, b_numbers)) => a == b and b_numbers.first == a_numbers.last + 1
     else => false
   }
@@ -105,6 +113,7 @@ pub fn Run.merged_with(self, next: Run) -> Run? {
 
   match (self, next) {
     (:dead(ours), :dead(theirs)) => Run.dead(ours + theirs)
+    (:bad(ours), :bad(theirs)) => Run.bad(ours + theirs)
     (:live(feeder, ours), :live(next_feeder, theirs)) => {
       if theirs.first - 1 != ours.last or feeder != next_feeder { return none }
       Run.live(feeder, Span { first: ours.first, last: theirs.last })
