@@ -9,9 +9,10 @@ pub type Change =
   | cut(from: Span)
   | connect(feeder: Text, numbers: Span, to: Positive)
   | move(from: Span, to: Positive)
+  | clear(pairs: Span)
 
 pub table Mistake | advice: Str {
-  not_a_change    | "expected 'move 10-12 to 51', 'cut 10-12' or 'connect 7,26-28 to 51'"
+  not_a_change    | "expected 'clear 9', 'move 10-12 to 51', 'cut 10-12' or 'connect 7,26-28 to 51'"
   uneven          | "the two ranges aren't the same length"
 }
 
@@ -37,6 +38,7 @@ pub fn parse(text: Str) -> Change {
       from = labels.parse_span(pairs)
       :move(from, parse_target(target, from.size()))
     }
+    ["clear", pairs] => :clear(labels.parse_span(pairs))
     else => fail Mistake.not_a_change
   }
 }
@@ -178,6 +180,17 @@ fn move(edit job: Job, from: Span, to: Positive) {
   }
 }
 
+fn clear(edit job: Job, pairs: Span) {
+  claim job.before == old job.before
+  claim succeeds == Change.clear(pairs).is_allowed(old job.after)
+  claim if fails Refusal(reason) { Change.clear(pairs).is_stopped_by(reason, old job.after) }
+  claim if succeeds { Change.clear(pairs).is_made(old job.after, job.after) }
+  claim if succeeds { Change.clear(pairs).adds_steps(old job.steps, job.steps) }
+
+  check_fits(job, pairs.first, pairs.size())
+  for done in 0..pairs.size() { job.untag(pairs.first + done) }
+}
+
 spec fn Change.lifts(self, pair: Int) -> Bool {
   self is :cut(from) | :move(from, _) and from.first <= pair <= from.last
 }
@@ -186,13 +199,17 @@ spec fn Change.lays_on(self, pair: Int) -> Bool {
   self is :connect(_, span, to) | :move(span, to) and 0 <= pair - to <= span.last - span.first
 }
 
+spec fn Change.clears(self, pair: Int) -> Bool {
+  self is :clear(pairs) and pairs.first <= pair <= pairs.last
+}
+
 spec fn Change.brings_in(self, line: FeederPair) -> Bool {
   self is :connect(feeder, numbers, _) and Run.live(feeder, numbers).has(line)
 }
 
 spec fn Change.highest_pair(self) -> Int {
   match self {
-    :cut(from) => from.last
+    :cut(pairs) | :clear(pairs) => pairs.last
     :connect(_, numbers, to) => to + numbers.last - numbers.first
     :move(from, to) => max(from.last, to + from.last - from.first)
   }
@@ -205,7 +222,7 @@ spec fn Change.intended(self, cable: Cable, pair: Int) -> Content {
     :connect(feeder, numbers, to) if @lays_on(pair) =>
       Run.live(feeder, numbers).carried(pair - to + 1)
     :move(from, to) if @lays_on(pair) => cable.carried(from.first + pair - to)
-    else => if @lifts(pair) { :dead } else { cable.carried(pair) }
+    else => if @lifts(pair) or @clears(pair) { :dead } else { cable.carried(pair) }
   }
 }
 
@@ -219,9 +236,10 @@ spec fn Change.is_allowed(self, cable: Cable) -> Bool {
 
   @highest_pair() <= cable.size and every pair: Int {
     match cable.carried(pair) {
-      :dead => not @lifts(pair)
+      :dead => not @lifts(pair) and not @clears(pair)
       :bad => not @lifts(pair) and not @lays_on(pair)
-      :live(line) => (@lifts(pair) or not @lays_on(pair)) and not @brings_in(line)
+      :live(line) =>
+        (@lifts(pair) or not @lays_on(pair)) and not @brings_in(line) and not @clears(pair)
     }
   }
 }
@@ -232,6 +250,7 @@ spec fn Change.is_stopped_by(self, reason: Refusal, cable: Cable) -> Bool {
     :past_the_end(size) => size == cable.size and @highest_pair() > size
     :already_dead(pair) => @lifts(pair) and pair <= cable.size and cable.carried(pair) is :dead
     :damaged(pair) => (@lifts(pair) or @lays_on(pair)) and cable.carried(pair) is :bad
+    :not_bad(pair) => @clears(pair) and pair <= cable.size and cable.carried(pair) is not :bad
     :in_use(pair, line) => @lays_on(pair) and cable.carried(pair) == :live(line)
     :already_carried(pair, line) => @brings_in(line) and cable.carried(pair) == :live(line)
   }
@@ -244,13 +263,14 @@ spec fn Change.asks_for(self, step: Step) -> Bool {
       Run.live(feeder, numbers).carried(target - to + 1) == :live(line)
     (:move(from, to), :move(_, source, target)) =>
       @lifts(source) and target - to == source - from.first
+    (:clear(_), :untag(at)) => @clears(at)
     else => false
   }
 }
 
 spec fn Change.line_count(self) -> Int {
   match self {
-    :cut(span) | :connect(_, span, _) | :move(span, _) => span.last - span.first + 1
+    :cut(span) | :connect(_, span, _) | :move(span, _) | :clear(span) => span.last - span.first + 1
   }
 }
 
@@ -272,6 +292,7 @@ fn make(edit job: Job, change: Change) {
     :cut(from) => cut(edit job, from)
     :connect(feeder, numbers, to) => connect(edit job, feeder, numbers, to)
     :move(from, to) => move(edit job, from, to)
+    :clear(pairs) => clear(edit job, pairs)
   }
 }
 
@@ -311,7 +332,7 @@ pub fn plan(cable: Cable, changes: [Change]) -> Job {
     every step in result.steps {
       every pair: Int {
         if step.touches(pair) {
-          changes.any(change => change.lifts(pair) or change.lays_on(pair))
+          changes.any(change => change.lifts(pair) or change.lays_on(pair) or change.clears(pair))
         }
       }
     }
@@ -322,6 +343,15 @@ pub fn plan(cable: Cable, changes: [Change]) -> Job {
     every pair: Int {
       if cable.carried(pair) is :dead and not changes.any(change => change.lays_on(pair)) {
         result.after.carried(pair) is :dead
+      }
+    }
+  }
+
+  // A damaged pair stays BAD, and no step touches it, unless a change says to clear it.
+  claim if succeeds {
+    every pair: Int {
+      if cable.carried(pair) is :bad and not changes.any(change => change.clears(pair)) {
+        result.after.carried(pair) is :bad and every step in result.steps { not step.touches(pair) }
       }
     }
   }

@@ -7,10 +7,11 @@ pub type Step =
   | cut(line: FeederPair, from: Positive)
   | connect(line: FeederPair, to: Positive)
   | move(line: FeederPair, from: Positive, to: Positive)
+  | untag(at: Positive)
 
 pub spec fn Step.touches(self, pair: Int) -> Bool {
   match self {
-    :cut(_, only) | :connect(_, only) => pair == only
+    :cut(_, only) | :connect(_, only) | :untag(only) => pair == only
     :move(_, from, to) => pair == from or pair == to
   }
 }
@@ -20,7 +21,7 @@ pub spec fn carried_after(cable: Cable, steps: [Step], pair: Int) -> Content {
   step = steps.last() else return cable.carried(pair)
   had = carried_after(cable, steps[..steps.size - 1], pair)
   match step {
-    :cut(_, from) => if pair == from { :dead } else { had }
+    :cut(_, at) | :untag(at) => if pair == at { :dead } else { had }
     :connect(line, to) => if pair == to { :live(line) } else { had }
     :move(line, from, to) => if pair == to {
       :live(line)
@@ -45,6 +46,7 @@ pub spec fn is_safe(cable: Cable, steps: [Step]) -> Bool {
     :move(line, from, to) => carried_after(cable, done, from) == :live(line)
       and to <= cable.size
       and carried_after(cable, done, to) is :dead
+    :untag(at) => carried_after(cable, done, at) is :bad
   }
 }
 
@@ -61,6 +63,7 @@ pub type Refusal =
   | past_the_end(size: Positive)
   | already_dead(pair: Positive)
   | damaged(pair: Positive)
+  | not_bad(pair: Positive)
   | in_use(pair: Positive, line: FeederPair)
   | already_carried(pair: Positive, line: FeederPair)
 
@@ -70,6 +73,7 @@ pub Refusal is Shown {
       :past_the_end(size) => "the cable ends at pair {size}"
       :already_dead(pair) => "pair {pair} is dead"
       :damaged(pair) => "pair {pair} is damaged"
+      :not_bad(pair) => "pair {pair} isn't BAD"
       :in_use(pair, line) => "pair {pair} is in use by {line}"
       :already_carried(pair, line) => "{line} is already on pair {pair}"
     }
@@ -153,4 +157,19 @@ pub fn Job.move(edit self, from: Positive, to: Positive) {
   @after.set(from, :dead)
   @after.set(to, :live(line))
   @steps.push(:move(line, from, to))
+}
+
+pub fn Job.untag(edit self, at: Positive) {
+  require at <= @after.size
+  claim @before == old @before
+  claim succeeds == ((old @after).carried(at) is :bad)
+  claim if succeeds {
+    every pair: Int {
+      @after.carried(pair) == if pair == at { :dead } else { (old @after).carried(pair) }
+    }
+  }
+
+  if @after.content_of(at) is not :bad { fail Refusal.not_bad(at) }
+  @after.set(at, :dead)
+  @steps.push(:untag(at))
 }

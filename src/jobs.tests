@@ -23,5 +23,7 @@ test "a refused step changes nothing" {
   expect job.move(1, 1) fails Refusal.in_use(1, line_of("7", 1))
   expect job.connect(line_of("8", 1), 4) fails Refusal.in_use(4, line_of("7", 4))
   expect job.connect(line_of("7", 3), 5) fails Refusal.already_carried(3, line_of("7", 3))
+  expect job.untag(1) fails Refusal.not_bad(1)
+  expect job.untag(5) fails Refusal.not_bad(5)
   expect job == new_job()
 }

@@ -138,6 +138,7 @@ test "if any change is refused, no label or work is printed" with scenarios {
     ("move 50-51 to 60", "pair 51 is dead"),
     ("connect 7,25-26 to 51", "7,25 is already on pair 100"),
     ("cut 100-101", "the cable ends at pair 100"),
+    ("clear 50-51", "pair 50 isn't BAD"),
   )
 
   with_tool(() => {
@@ -158,6 +159,24 @@ test "a damaged pair can't be given a line, cut or moved" with scenarios {
   with_tool(() => {
     expect run_command("splice --size 6 '7,1-2;DEAD,1;BAD,2;8,1' '{change}'")
       == failed(1, "change 1, \"{change}\": pair 4 is damaged")
+  })
+}
+
+test "a pair that's been cleared can be used" with scenarios {
+  with_tool(() => {
+    expect run_command("splice --size 4 '7,1;BAD,3' 'clear 2-3' 'move 1 to 3'") == printed("""
+      Old label: 7,1-1;BAD,3
+      New label: DEAD,2;7,1-1;BAD,1
+
+      Work list, in order:
+      1. Remove the damage tag
+           at   pair 2: bundle 1 (White/Blue), wires White/Orange
+      2. Remove the damage tag
+           at   pair 3: bundle 1 (White/Blue), wires White/Green
+      3. Move 7,1
+           from pair 1: bundle 1 (White/Blue), wires White/Blue
+           to   pair 3: bundle 1 (White/Blue), wires White/Green
+      """)
   })
 }
 
@@ -306,18 +325,21 @@ test "a reader that goes away ends the tool with 141" with scenarios {
 // What follows is a model of the spec, which calls none of the program's code. A cable is a plain
 // list of what each pair carries, and a change lifts all of its lines before it lays any down.
 type Line { feeder: Int, number: Int }
-type Pairs = List<Line?>
+type Pair = dead | bad | live(Line)
+type Pairs = List<Pair>
 
 type Request =
   | cut(first: Int, count: Int)
   | connect(feeder: Int, first: Int, count: Int, to: Int)
   | move(first: Int, count: Int, to: Int)
+  | clear(first: Int, count: Int)
 
 fn Request.written(self) -> Text {
   match self {
     :cut(first, count) => "'cut {first}-{first + count - 1}'"
     :connect(feeder, first, count, to) => "'connect {feeder},{first}-{first + count - 1} to {to}'"
     :move(first, count, to) => "'move {first}-{first + count - 1} to {to}'"
+    :clear(first, count) => "'clear {first}-{first + count - 1}'"
   }
 }
 
@@ -325,7 +347,8 @@ fn model_lift(edit pairs: Pairs, first: Int, count: Int) -> List<Line>? {
   var lines = List<Line>()
   for pair in first..first + count {
     if pair > pairs.size { return none }
-    lines.push(try pairs[pair - 1].take())
+    :live(line) = replace(edit pairs[pair - 1], :dead) else return none
+    lines.push(line)
   }
 
   lines
@@ -333,8 +356,9 @@ fn model_lift(edit pairs: Pairs, first: Int, count: Int) -> List<Line>? {
 
 fn model_lay(take pairs: Pairs, lines: [Line], to: Int) -> Pairs? {
   for at, line in lines {
-    if to + at > pairs.size or pairs[to + at - 1] is not none or pairs.has(line) { return none }
-    pairs[to + at - 1] = line
+    if to + at > pairs.size or pairs[to + at - 1] is not :dead { return none }
+    if pairs.has(:live(line)) { return none }
+    pairs[to + at - 1] = :live(line)
   }
 
   pairs
@@ -355,19 +379,32 @@ fn model_splice(take pairs: Pairs, request: Request) -> Pairs? {
       lines = try model_lift(edit pairs, first, count)
       model_lay(pairs, lines, to)
     }
+    :clear(first, count) => {
+      for pair in first..first + count {
+        if pairs.get(pair - 1) != :bad { return none }
+        pairs[pair - 1] = :dead
+      }
+
+      pairs
+    }
   }
+}
+
+// What the next pair would have to carry, to be in the same run.
+fn Pair.continuation(self) -> Pair {
+  if self is :live(line) { :live(Line { ..line, number: line.number + 1 }) } else { self }
 }
 
 fn model_label(pairs: Pairs) -> Text {
   var written = List<Text>(), count = 0
   for at, pair in pairs {
     count += 1
-    continuation = pair.map(line => Line { ..line, number: line.number + 1 })
-    if at + 1 < pairs.size and pairs[at + 1] == continuation { continue }
+    if at + 1 < pairs.size and pairs[at + 1] == pair.continuation() { continue }
 
     written.push(match pair {
-      some(line) => "{line.feeder},{line.number - count + 1}-{line.number}"
-      none => "DEAD,{count}"
+      :live(line) => "{line.feeder},{line.number - count + 1}-{line.number}"
+      :dead => "DEAD,{count}"
+      :bad => "BAD,{count}"
     })
 
     count = 0
@@ -482,15 +519,17 @@ fn pick_out(opened: OpenCable, location: Str) -> Int {
 
 // Does what a printed work list says, as a crew would, and expects each step to be safe.
 fn follow(take pairs: Pairs, opened: OpenCable, work: [Str]) -> Pairs {
-  var in_hand: Line? = none
+  // What the crew should find at the pair that a step ends on, and what they leave there.
+  var found = Pair.dead, in_hand = Pair.dead
   for text in work {
-    words = text.words().list()
-    if words[1] == "pair" {
-      at = pick_out(opened, text.trim().trim_prefix(words[0]).trim()) - 1
-      expect pairs[at] == if words[0] == "from" { in_hand } else { none }
-      pairs[at] = if words[0] == "from" { none } else { in_hand }
-    } else {
-      in_hand = read_line(words[2])
+    match text.words().list() {
+      [way, "pair", ..] => {
+        at = pick_out(opened, text.trim().trim_prefix(way).trim()) - 1
+        expect pairs[at] == if way == "from" { in_hand } else { found }
+        pairs[at] = if way == "from" { :dead } else { in_hand }
+      }
+      [_, "Remove", "the", "damage", "tag"] => (found, in_hand) = (:bad, :dead)
+      words => (found, in_hand) = (:dead, :live(read_line(words[2])))
     }
   }
 
@@ -519,7 +558,7 @@ fn check_splices(scheme: Scheme, start: Pairs, requests: [Request]) {
   }
 }
 
-type Kind = cut | connect | move
+type Kind = cut | connect | move | clear
 type Small = Int where 1 <= it <= 8
 type Feeder = Int where 1 <= it <= 2
 
@@ -528,6 +567,7 @@ fn Kind.request(self, feeder: Int, first: Int, count: Int, to: Int) -> Request {
     :cut => :cut(first, count)
     :connect => :connect(feeder, first, count, to)
     :move => :move(first, count, to)
+    :clear => :clear(first, count)
   }
 }
 
@@ -535,24 +575,25 @@ test "splices match a plain model, and so does a crew that follows the work list
   drawn: List<(Kind, Feeder, Small, Small, Small)>,
 ) with scenarios {
   start: Pairs = List.filled_by(10, at => {
-    if 2 <= at < 6 { Line { feeder: 1, number: at } } else { none }
+    if 2 <= at < 6 { :live(Line { feeder: 1, number: at }) } else { :dead }
   })
 
   requests = drawn.map(((kind, feeder, first, count, to)) => kind.request(feeder, first, count, to))
   with_tool(() => check_splices(:standard, start, requests.first_items(20)))
 }
 
-// Draws a cable that's about half dead, in runs that are often longer than a bundle.
+// Draws a cable that's about half dead or bad, in runs that are often longer than a bundle.
 fn draw_cable(edit rng: random.Rng, size: Int) -> Pairs {
   var pairs = Pairs(), highest_used = [0, 0]
   while pairs.size < size {
     is_live = rng.chance(0.5)
+    unused: Pair = if rng.chance(0.25) { :bad } else { :dead }
     feeder = rng.between(1, 2)
     edit number = highest_used[feeder - 1]
     number += rng.below(3)
     for _ in 0..min(rng.between(1, 40), size - pairs.size) {
       number += 1
-      pairs.push(if is_live { Line { feeder, number } } else { none })
+      pairs.push(if is_live { :live(Line { feeder, number }) } else { unused })
     }
   }
 
@@ -570,7 +611,7 @@ fn draw_start(edit rng: random.Rng, scheme: Scheme, size: Int, count: Int) -> In
 fn draw_requests(edit rng: random.Rng, scheme: Scheme, take pairs: Pairs) -> List<Request> {
   var requests = List<Request>()
   while requests.size < 12 {
-    kind = Kind.all[rng.below(3)]
+    kind = Kind.all[rng.below(Kind.all.size)]
     count = rng.between(1, if rng.chance(0.7) { 6 } else { 30 })
     first = draw_start(edit rng, scheme, pairs.size, count)
     to = if rng.chance(0.3) {
@@ -616,6 +657,7 @@ test "the drawn requests include accepted ones of every kind that cross a super-
           :cut(..) => :cut
           :connect(..) => :connect
           :move(..) => :move
+          :clear(..) => :clear
         })
       }
 
@@ -637,7 +679,7 @@ test "a crew that goes by colors can move every line of a cable along by one" wi
   )
 
   start: Pairs = List.filled_by(size, at => {
-    if at > 0 { Line { feeder: 1, number: at } } else { none }
+    if at > 0 { :live(Line { feeder: 1, number: at }) } else { :dead }
   })
 
   with_tool(() => {
@@ -655,14 +697,14 @@ test "find and show send a crew to the pairs that the model has" (
 ) with scenarios {
   var rng = random.new(seed)
   pairs = draw_cable(edit rng, size)
-  wanted = rng.sample(pairs.filter_map(pair => pair), 3)
+  wanted = rng.sample(pairs.filter_map(pair => if pair is :live(line) { line } else { none }), 3)
   opened = scheme.open_cable(size)
   with_tool(() => {
     cable = "{scheme.set_up(size)} '{model_label(pairs)}'"
     for line in wanted {
       name = "{line.feeder},{line.number}"
       location = run_command("find {cable} {name}").stdout.trim().trim_prefix("{name} is on ")
-      expect pairs[pick_out(opened, location) - 1] == line
+      expect pairs[pick_out(opened, location) - 1] == :live(line)
     }
 
     var listed = Pairs(), heading = ""
@@ -675,7 +717,12 @@ test "find and show send a crew to the pairs that the model has" (
 
       (number, some(rest)) = row.trim().cut(' ') else panic("{row}")
       (wires, some(carried)) = rest.cut_last(' ') else panic("{row}")
-      listed.push(if carried == "DEAD" { none } else { read_line(carried) })
+      listed.push(match carried {
+        "DEAD" => :dead
+        "BAD" => :bad
+        else => :live(read_line(carried))
+      })
+
       expect pick_out(opened, "pair {number}: {heading}, wires {wires.trim()}") == listed.size
     }
 
