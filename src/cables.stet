@@ -1,6 +1,6 @@
 // A cable, and what each of its pairs carries. Only this module can make or change one, so its
 // claims hold for every label that the program prints.
-import ./runs { Content, FeederPair, Positive, Run, may_merge }
+import ./runs { Content, FeederPair, Kind, Positive, Run, Span, may_merge }
 
 pub spec fn total(label: [Run]) -> Int {
   claim result >= 0
@@ -173,29 +173,41 @@ pub fn Cable.content_of(self, pair: Positive) -> Content {
   panic("a cable's runs add up to its size")
 }
 
-// Returns the label with one pair changed, which may split a run or let its neighbors merge.
-fn relabeled(label: [Run], pair: Positive, content: Content) -> List<Run> {
-  proved require total(label) <= Int.max_value()
+// Returns the label with `patch` in place of the pairs from `first` on, which may split a run or
+// let its neighbors merge.
+fn relabeled(label: [Run], first: Positive, patch: Run) -> List<Run> {
+  proved require first - 1 + patch.size() <= total(label) <= Int.max_value()
   claim never panics
   claim total(result) == total(label) and is_merged(result)
-  claim every other: Int {
-    carried_by(result, other)
-      == if other == pair and pair <= total(label) { content } else { carried_by(label, other) }
+  claim every pair: Int {
+    carried_by(result, pair)
+      == if 0 <= pair - first < patch.size() {
+        patch.carried(pair - first + 1)
+      } else {
+        carried_by(label, pair)
+      }
   }
 
+  last = first - 1 + patch.size()
   var rewritten = List<Run>(), passed = 0
   for at, run in label {
     invariant passed == total(label[..at]) and passed == total(rewritten) and is_merged(rewritten)
-    invariant every other: Int {
-      carried_by(rewritten, other)
-        == if other == pair and pair <= passed { content } else { carried_by(label[..at], other) }
+    invariant every pair: Int {
+      carried_by(rewritten, pair)
+        == if first <= pair <= min(last, passed) {
+          patch.carried(pair - first + 1)
+        } else {
+          carried_by(label[..at], pair)
+        }
     }
 
-    place = pair - passed
-    if 1 <= place <= run.size() {
-      if place > 1 { append(edit rewritten, run.part(0, place - 1)) }
-      append(edit rewritten, Run.of_one(content))
-      if place < run.size() { append(edit rewritten, run.part(place, run.size() - place)) }
+    // The patch covers this run's pairs after its first `kept`, as far as the one at `end`.
+    kept = max(first - 1 - passed, 0)
+    end = min(last - passed, run.size())
+    if kept < end {
+      if kept > 0 { append(edit rewritten, run.part(0, kept)) }
+      append(edit rewritten, patch.part(passed + kept - (first - 1), end - kept))
+      if end < run.size() { append(edit rewritten, run.part(end, run.size() - end)) }
     } else {
       append(edit rewritten, run)
     }
@@ -214,5 +226,75 @@ pub fn Cable.set(edit self, pair: Positive, content: Content) {
     @carried(other) == if other == pair { content } else { (old self).carried(other) }
   }
 
-  @label = relabeled(@label, pair, content)
+  @label = relabeled(@label, pair, Run.of_one(content))
+}
+
+pub fn Cable.mark_bad(edit self, pairs: Span) {
+  proved require pairs.last <= @size
+  claim @size == old @size
+  claim every pair: Int {
+    @carried(pair) == if pairs.has(pair) { :bad } else { (old self).carried(pair) }
+  }
+
+  @label = relabeled(@label, pairs.first, :bad(pairs.size()))
+}
+
+pub spec fn Cable.has_room(self, first: Int, count: Int) -> Bool {
+  1 <= first <= @size - count + 1 and every pair in first..first + count { @carried(pair) is :dead }
+}
+
+// Whether `a` is nearer to `target` than `b` is, or as near and lower.
+pub spec fn is_nearer(a: Int, b: Int, target: Int) -> Bool {
+  (max(a - target, target - a), a) < (max(b - target, target - b), b)
+}
+
+// Returns the first of `count` dead pairs in a row, as near to `target` as it can be.
+pub fn Cable.nearest_room(self, target: Positive, count: Positive) -> Positive? {
+  claim if result is some(chosen) { @has_room(chosen, count) }
+  claim every first: Int {
+    if @has_room(first, count) {
+      result is some(chosen) and not is_nearer(first, chosen, target)
+    }
+  }
+
+  var best: Positive? = none, passed = 0
+  for at, run in @label {
+    invariant passed == total(@label[..at])
+
+    if run is :dead(size) and size >= count {
+      first: Positive = target.clamp(passed + 1, passed + (size - count) + 1)
+      is_beaten = best is some(lower) and (lower - target).abs() <= (first - target).abs()
+      if not is_beaten { best = first }
+    }
+
+    passed += run.size()
+  }
+
+  best
+}
+
+// A place in a label that's being read in order. The last run that it has taken is of this `kind`,
+// and finishes at the pair `end`.
+type Bookmark { taken: Int = 0, end: Int = 0, kind: Kind = :dead }
+
+fn Bookmark.take_run(edit self, label: [Run]) {
+  run = label[@taken]
+  self = Bookmark { taken: @taken + 1, end: @end + run.size(), kind: run.kind() }
+}
+
+// Returns the pairs that are of the kind `was` in one cable and `now` in the other, lowest first. A
+// span ends where a run of either label does.
+pub fn compare(before: Cable, after: Cable, was: Kind, now: Kind) -> List<Span> {
+  require before.size == after.size
+
+  var spans = List<Span>(), passed = 0, in_before = Bookmark {}, in_after = Bookmark {}
+  while passed < before.size {
+    if in_before.end == passed { in_before.take_run(before.label) }
+    if in_after.end == passed { in_after.take_run(after.label) }
+    span = Span { first: passed + 1, last: min(in_before.end, in_after.end) }
+    if in_before.kind == was and in_after.kind == now { spans.push(span) }
+    passed = span.last
+  }
+
+  spans
 }

@@ -1,10 +1,10 @@
 import ./labels
-import ./runs { Span }
 
 const largest = Int.max_value()
 
 fn cable_of(size: Positive, label: Str) -> Cable { Cable(size, labels.parse(label)) }
 fn line_of(feeder: Str, number: Positive) -> FeederPair { FeederPair { feeder, number } }
+fn span(first: Positive, last: Positive) -> Span { Span { first, last } }
 
 test "decodes the spec's label in both directions" {
   cable = cable_of(100, "12,101-150;DEAD,25;7,1-25")
@@ -74,4 +74,34 @@ test "cutting a pair dead splits its run, and restoring it merges the run again"
   expect labels.format(cable.label) == label
   cable.set(pair, :live(line_of("7", number)))
   expect labels.format(cable.label) == "DEAD,2;7,1-5;DEAD,3"
+}
+
+test "marking pairs bad can split a run, or swallow several" {
+  var cable = cable_of(10, "DEAD,2;7,1-5;BAD,1;8,1-2")
+  (pairs, label) = each(
+    (span(4, 5), "DEAD,2;7,1-1;BAD,2;7,4-5;BAD,1;8,1-2"),
+    (span(2, 7), "DEAD,1;BAD,7;8,1-2"),
+    (span(1, 10), "BAD,10"),
+  )
+
+  cable.mark_bad(pairs)
+  expect labels.format(cable.label) == label
+}
+
+test "the nearest room is measured to its first pair, and the lower wins a tie" {
+  cable = cable_of(12, "DEAD,3;7,1-4;BAD,1;DEAD,4")
+  expect cable.nearest_room(target: 6, count: 1) == 3
+  expect cable.nearest_room(target: 7, count: 1) == 9
+  expect cable.nearest_room(target: 5, count: 2) == 2
+  expect cable.nearest_room(target: 6, count: 2) == 9
+  expect cable.nearest_room(target: 4, count: 4) == 9
+  expect cable.nearest_room(target: 4, count: 5) is none
+}
+
+test "comparing two cables splits their pairs at the ends of either's runs" {
+  before = cable_of(10, "DEAD,3;7,1-3;8,1-3;DEAD,1")
+  after = cable_of(10, "DEAD,1;BAD,1;DEAD,1;7,1;BAD,4;8,3;DEAD,1")
+  expect compare(before, after, was: :live, now: :bad) == [span(5, 6), span(7, 8)]
+  expect compare(before, after, was: :dead, now: :dead) == [span(1, 1), span(3, 3), span(10, 10)]
+  expect compare(before, after, was: :bad, now: :bad).is_empty()
 }

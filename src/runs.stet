@@ -16,7 +16,27 @@ pub type Content = dead | bad | live(line: FeederPair)
 // Some neighboring pairs of a cable, which carry nothing, or a span of one feeder's pairs in order.
 pub type Run = dead(count: Positive) | bad(count: Positive) | live(feeder: Text, numbers: Span)
 
+pub type Kind = dead | bad | live
+
 pub fn Span.size(self) -> Positive { @last - @first + 1 }
+
+pub spec fn Span.has(self, number: Int) -> Bool { @first <= number <= @last }
+
+pub spec fn Content.kind(self) -> Kind {
+  match self {
+    :dead => :dead
+    :bad => :bad
+    :live(_) => :live
+  }
+}
+
+pub fn Run.kind(self) -> Kind {
+  match self {
+    :dead(_) => :dead
+    :bad(_) => :bad
+    :live(..) => :live
+  }
+}
 
 // The run of a single pair.
 pub fn Run.of_one(content: Content) -> Run {
