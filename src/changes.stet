@@ -2,6 +2,7 @@
 import ./cables { Cable }
 import ./jobs { Job, Refusal, Step }
 import ./labels
+import ./repairs { Item }
 import ./runs { Content, FeederPair, Positive, Run, Span }
 
 // `to` is the first of the cable's pairs that the lines go to, and the rest follow in order.
@@ -9,10 +10,11 @@ pub type Change =
   | cut(from: Span)
   | connect(feeder: Text, numbers: Span, to: Positive)
   | move(from: Span, to: Positive)
+  | repair(items: List<Item>)
   | clear(pairs: Span)
 
 pub table Mistake | advice: Str {
-  not_a_change    | "expected 'clear 9', 'move 10-12 to 51', 'cut 10-12' or 'connect 7,26-28 to 51'"
+  not_a_change    | "expected 'repair 9 7,3', 'clear 9', 'move 10-12 to 51', 'cut 10-12' or 'connect 7,26-28 to 51'"
   uneven          | "the two ranges aren't the same length"
 }
 
@@ -23,9 +25,12 @@ fn parse_target(text: Str, count: Positive) -> Positive {
   target.first
 }
 
+fn parse_item(text: Str) -> Item { :pairs(labels.parse_span(text)) }
+
 pub fn parse(text: Str) -> Change {
   lower = text.lower_ascii()
-  match lower.words().list() {
+  words = lower.words().list()
+  match words {
     ["cut", pairs] => :cut(labels.parse_span(pairs))
     ["connect", lines, "to", target] => {
       (name, some(range)) = lines.cut(',') else fail Mistake.not_a_change
@@ -38,6 +43,7 @@ pub fn parse(text: Str) -> Change {
       from = labels.parse_span(pairs)
       :move(from, parse_target(target, from.size()))
     }
+    ["repair", _, ..] => :repair(words[1..].map(word => parse_item(word)))
     ["clear", pairs] => :clear(labels.parse_span(pairs))
     else => fail Mistake.not_a_change
   }
@@ -212,6 +218,7 @@ spec fn Change.highest_pair(self) -> Int {
     :cut(pairs) | :clear(pairs) => pairs.last
     :connect(_, numbers, to) => to + numbers.last - numbers.first
     :move(from, to) => max(from.last, to + from.last - from.first)
+    :repair(_) => 0
   }
 }
 
@@ -253,6 +260,7 @@ spec fn Change.is_stopped_by(self, reason: Refusal, cable: Cable) -> Bool {
     :not_bad(pair) => @clears(pair) and pair <= cable.size and cable.carried(pair) is not :bad
     :in_use(pair, line) => @lays_on(pair) and cable.carried(pair) == :live(line)
     :already_carried(pair, line) => @brings_in(line) and cable.carried(pair) == :live(line)
+    :too_few_spares(..) => false
   }
 }
 
@@ -271,6 +279,7 @@ spec fn Change.asks_for(self, step: Step) -> Bool {
 spec fn Change.line_count(self) -> Int {
   match self {
     :cut(span) | :connect(_, span, _) | :move(span, _) | :clear(span) => span.last - span.first + 1
+    :repair(_) => 0
   }
 }
 
@@ -292,6 +301,7 @@ fn make(edit job: Job, change: Change) {
     :cut(from) => cut(edit job, from)
     :connect(feeder, numbers, to) => connect(edit job, feeder, numbers, to)
     :move(from, to) => move(edit job, from, to)
+    :repair(items) => repairs.repair(edit job, items)
     :clear(pairs) => clear(edit job, pairs)
   }
 }

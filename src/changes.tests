@@ -72,7 +72,7 @@ expect parse("cut 7") == :cut(span(7, 7))
 expect parse(" MOVE  10-12 To 51 ") == :move(span(10, 12), 51)
 expect parse("connect pg7,26-28 to 51-53") == :connect("PG7", span(26, 28), 51)
 expect parse("Clear 10-12") == :clear(span(10, 12))
-expect parse(each("clear", "clear 1 2")) fails Mistake.not_a_change
+expect parse(each("clear", "clear 1 2", "repair")) fails Mistake.not_a_change
 expect parse("clear 7,3") fails labels.Mistake.bad_number
 expect parse("move 10-12 to 51-51") fails Mistake.uneven
 expect parse("cut 3-2") fails labels.Mistake.backward

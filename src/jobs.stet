@@ -7,11 +7,12 @@ pub type Step =
   | cut(line: FeederPair, from: Positive)
   | connect(line: FeederPair, to: Positive)
   | move(line: FeederPair, from: Positive, to: Positive)
+  | tag(at: Positive)
   | untag(at: Positive)
 
 pub spec fn Step.touches(self, pair: Int) -> Bool {
   match self {
-    :cut(_, only) | :connect(_, only) | :untag(only) => pair == only
+    :cut(_, only) | :connect(_, only) | :tag(only) | :untag(only) => pair == only
     :move(_, from, to) => pair == from or pair == to
   }
 }
@@ -22,6 +23,7 @@ pub spec fn carried_after(cable: Cable, steps: [Step], pair: Int) -> Content {
   had = carried_after(cable, steps[..steps.size - 1], pair)
   match step {
     :cut(_, at) | :untag(at) => if pair == at { :dead } else { had }
+    :tag(at) => if pair == at { :bad } else { had }
     :connect(line, to) => if pair == to { :live(line) } else { had }
     :move(line, from, to) => if pair == to {
       :live(line)
@@ -34,7 +36,7 @@ pub spec fn carried_after(cable: Cable, steps: [Step], pair: Int) -> Content {
 }
 
 // At each step, the crew finds the line where the step says it is, and connects to a dead pair,
-// never a bad one. No step brings in a line that the cable already has.
+// never a bad one. No step brings in a line that the cable already has, or tags a live pair.
 pub spec fn is_safe(cable: Cable, steps: [Step]) -> Bool {
   step = steps.last() else return true
   done = steps[..steps.size - 1]
@@ -46,6 +48,7 @@ pub spec fn is_safe(cable: Cable, steps: [Step]) -> Bool {
     :move(line, from, to) => carried_after(cable, done, from) == :live(line)
       and to <= cable.size
       and carried_after(cable, done, to) is :dead
+    :tag(at) => at <= cable.size and carried_after(cable, done, at) is :dead
     :untag(at) => carried_after(cable, done, at) is :bad
   }
 }
@@ -66,6 +69,7 @@ pub type Refusal =
   | not_bad(pair: Positive)
   | in_use(pair: Positive, line: FeederPair)
   | already_carried(pair: Positive, line: FeederPair)
+  | too_few_spares(needed: Int, available: Int)
 
 pub Refusal is Shown {
   fn text(self) -> Text {
@@ -76,6 +80,7 @@ pub Refusal is Shown {
       :not_bad(pair) => "pair {pair} isn't BAD"
       :in_use(pair, line) => "pair {pair} is in use by {line}"
       :already_carried(pair, line) => "{line} is already on pair {pair}"
+      :too_few_spares(needed, available) => "the repair needs {needed} {if needed == 1 { "spare" } else { "spares" }}, but has {available}"
     }
   }
 }
@@ -157,6 +162,17 @@ pub fn Job.move(edit self, from: Positive, to: Positive) {
   @after.set(from, :dead)
   @after.set(to, :live(line))
   @steps.push(:move(line, from, to))
+}
+
+pub fn Job.tag(edit self, at: Positive) {
+  proved require at <= @after.size and @after.carried(at) is :dead
+  claim @before == old @before
+  claim every pair: Int {
+    @after.carried(pair) == if pair == at { :bad } else { (old @after).carried(pair) }
+  }
+
+  @after.set(at, :bad)
+  @steps.push(:tag(at))
 }
 
 pub fn Job.untag(edit self, at: Positive) {

@@ -180,6 +180,110 @@ test "a pair that's been cleared can be used" with scenarios {
   })
 }
 
+test "repair moves lines to spares, and tags the pairs that they leave" with scenarios {
+  with_tool(() => {
+    cable = "--size 100 '12,101-150;DEAD,25;7,1-25'"
+    expect run_command("splice {cable} 'repair 10-12'") == printed("""
+      Old label: 12,101-150;DEAD,25;7,1-25
+      New label: 12,101-109;BAD,3;12,113-150;12,110-112;DEAD,22;7,1-25
+
+      Work list, in order:
+      1. Move 12,110
+           from pair 10: bundle 1 (White/Blue), wires Red/Slate
+           to   pair 51: bundle 3 (White/Green), wires White/Blue
+      2. Move 12,111
+           from pair 11: bundle 1 (White/Blue), wires Black/Blue
+           to   pair 52: bundle 3 (White/Green), wires White/Orange
+      3. Move 12,112
+           from pair 12: bundle 1 (White/Blue), wires Black/Orange
+           to   pair 53: bundle 3 (White/Green), wires White/Green
+      4. Tag as damaged
+           at   pair 10: bundle 1 (White/Blue), wires Red/Slate
+      5. Tag as damaged
+           at   pair 11: bundle 1 (White/Blue), wires Black/Blue
+      6. Tag as damaged
+           at   pair 12: bundle 1 (White/Blue), wires Black/Orange
+      """)
+  })
+}
+
+test "a group takes the lower of two places that are as near" with scenarios {
+  with_tool(() => {
+    cable = "--size 11 'DEAD,2;5,1-1;DEAD,1;7,1-4;DEAD,3'"
+    expect run_command("splice {cable} 'repair 6 5'") == printed("""
+      Old label: DEAD,2;5,1-1;DEAD,1;7,1-4;DEAD,3
+      New label: 7,1-2;5,1-1;DEAD,1;BAD,2;7,3-4;DEAD,3
+
+      Work list, in order:
+      1. Move 7,1
+           from pair 5: bundle 1 (White/Blue), wires White/Slate
+           to   pair 1: bundle 1 (White/Blue), wires White/Blue
+      2. Move 7,2
+           from pair 6: bundle 1 (White/Blue), wires Red/Blue
+           to   pair 2: bundle 1 (White/Blue), wires White/Orange
+      3. Tag as damaged
+           at   pair 5: bundle 1 (White/Blue), wires White/Slate
+      4. Tag as damaged
+           at   pair 6: bundle 1 (White/Blue), wires Red/Blue
+      """)
+  })
+}
+
+test "groups are placed one at a time, singly if need be" with scenarios {
+  with_tool(() => {
+    cable = "--size 12 'DEAD,1;7,1-4;12,1-2;DEAD,2;5,1-1;DEAD,2'"
+    expect run_command("splice {cable} 'repair 3-6'") == printed("""
+      Old label: DEAD,1;7,1-4;12,1-2;DEAD,2;5,1-1;DEAD,2
+      New label: 7,2-2;7,1-1;BAD,4;12,2-2;7,3-4;5,1-1;12,1-1;DEAD,1
+
+      Work list, in order:
+      1. Move 7,2
+           from pair 3: bundle 1 (White/Blue), wires White/Green
+           to   pair 1: bundle 1 (White/Blue), wires White/Blue
+      2. Move 7,3
+           from pair 4: bundle 1 (White/Blue), wires White/Brown
+           to   pair 8: bundle 1 (White/Blue), wires Red/Green
+      3. Move 7,4
+           from pair 5: bundle 1 (White/Blue), wires White/Slate
+           to   pair 9: bundle 1 (White/Blue), wires Red/Brown
+      4. Move 12,1
+           from pair 6: bundle 1 (White/Blue), wires Red/Blue
+           to   pair 11: bundle 1 (White/Blue), wires Black/Blue
+      5. Tag as damaged
+           at   pair 3: bundle 1 (White/Blue), wires White/Green
+      6. Tag as damaged
+           at   pair 4: bundle 1 (White/Blue), wires White/Brown
+      7. Tag as damaged
+           at   pair 5: bundle 1 (White/Blue), wires White/Slate
+      8. Tag as damaged
+           at   pair 6: bundle 1 (White/Blue), wires Red/Blue
+      """)
+  })
+}
+
+test "a repair of pairs that are BAD already has no steps" with scenarios {
+  with_tool(() => {
+    expect run_command("splice --size 3 '7,1;BAD,2' 'repair 2-3'")
+      == printed("Old label: 7,1-1;BAD,2\nNew label: 7,1-1;BAD,2\n\nWork list, in order:")
+  })
+}
+
+test "a repair with too few spares says how many it needs and has" with scenarios {
+  with_tool(() => {
+    expect run_command("splice --size 9 '7,1-3;DEAD,2;BAD,4' 'repair 2-4'")
+      == failed(1, "change 1, \"repair 2-4\": the repair needs 2 spares, but has 1")
+    expect run_command("splice --size 9 '7,1-3;DEAD,2;BAD,4' 'repair 3-5'")
+      == failed(1, "change 1, \"repair 3-5\": the repair needs 1 spare, but has 0")
+  })
+}
+
+test "a later change can't use a pair that a repair has tagged" with scenarios {
+  with_tool(() => {
+    expect run_command("splice {spec_cable} 'repair 10' 'move 20 to 10'")
+      == failed(1, "change 2, \"move 20 to 10\": pair 10 is damaged")
+  })
+}
+
 test "splice needs changes that it can read" with scenarios {
   with_tool(() => {
     expect run_command("splice {spec_cable} 'move 1-2 to 51-53'") == failed(

@@ -51,6 +51,10 @@ pub fn list_work<E>(job: Job, color_table: ColorTable, print: fn(Str) fails E) {
         print("     from {location(job.before, color_table, from)}")
         print("     to   {location(job.before, color_table, to)}")
       }
+      :tag(at) => {
+        print("{index + 1}. Tag as damaged")
+        print("     at   {location(job.before, color_table, at)}")
+      }
       :untag(at) => {
         print("{index + 1}. Remove the damage tag")
         print("     at   {location(job.before, color_table, at)}")

@@ -1,0 +1,50 @@
+import ./changes { RefusedChange }
+import ./labels
+
+const largest = Int.max_value()
+
+fn repaired(size: Positive, label: Str, items: Str) -> Text {
+  cable = Cable(size, labels.parse(label))
+  wanted = changes.parse("repair {items}")
+  job = changes.plan(cable, [wanted]) catch RefusedChange(refused) { fail refused.refusal }
+  labels.format(job.after.label)
+}
+
+test "a group stays together, though single spares are nearer" {
+  expect repaired(8, "DEAD,1;7,1-2;DEAD,1;8,1-2;DEAD,2", each("2-3", "3 2", "2-3 3 2-3"))
+    == "DEAD,1;BAD,2;DEAD,1;8,1-2;7,1-2"
+}
+
+test "neighbors that don't continue a feeder's numbering are separate groups" {
+  second = each("8,3-3", "7,4-4", "7,1-1")
+  expect repaired(7, "DEAD,1;7,2;{second};DEAD,1;9,1;DEAD,2", "2-3")
+    == "7,2-2;BAD,2;{second};9,1-1;DEAD,2"
+}
+
+test "a group that fits nowhere is placed singly, before the next group" {
+  expect repaired(12, "DEAD,1;7,1-3;8,1-2;DEAD,2;BAD,1;DEAD,1;BAD,1;DEAD,1", "2-6")
+    == "7,1-1;BAD,5;7,2-3;BAD,1;8,1-1;BAD,1;8,2-2"
+}
+
+test "a line that's placed singly measures from its own pair" {
+  expect repaired(6, "DEAD,1;BAD,1;DEAD,1;7,1-2;DEAD,1", "4-5") == "DEAD,1;BAD,1;7,1-1;BAD,2;7,2-2"
+  expect repaired(8, "DEAD,1;BAD,1;DEAD,1;7,1-2;BAD,2;DEAD,1", "4-5")
+    == "DEAD,1;BAD,1;7,1-1;BAD,4;7,2-2"
+}
+
+test "a dead pair that the repair names isn't a spare" {
+  expect repaired(3, "7,1;DEAD,2", "1 2") == "BAD,2;7,1-1"
+  expect repaired(3, "7,1;DEAD,2", "1-3") fails Refusal.too_few_spares(1, 0)
+}
+
+test "a repair has to fit in the cable" {
+  expect repaired(3, "7,1;DEAD,2", each("4", "1 3-4", "1-{largest}")) fails Refusal.past_the_end(3)
+}
+
+test "the largest cable takes no longer, and doesn't overflow" {
+  expect repaired(largest, "DEAD,{largest - 2};7,1-2", "{largest - 1}-{largest}")
+    == "DEAD,{largest - 4};7,1-2;BAD,2"
+  expect repaired(largest, "7,1;BAD,{largest - 2};DEAD,1", "1-{largest - 1}")
+    == "BAD,{largest - 1};7,1-1"
+  expect repaired(largest, "7,1-{largest}", "1-{largest}") fails Refusal.too_few_spares(largest, 0)
+}
