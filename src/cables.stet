@@ -70,8 +70,9 @@ fn append(edit label: List<Run>, take run: Run) {
   }
 }
 
-// A feeder pair that a cable carries, and the number of the cable's pair that carries it.
-data Sighting { line: FeederPair, pair: Positive }
+// A feeder pair that a cable carries, and the number of the cable's pair that carries it. Its
+// run goes on to the pair `run_end`.
+data Sighting { line: FeederPair, pair: Positive, run_end: Positive }
 
 // Looks in a label for any of the feeder pairs in `wanted`.
 fn search(label: [Run], wanted: Run) -> Sighting? {
@@ -91,7 +92,7 @@ fn search(label: [Run], wanted: Run) -> Sighting? {
 
     if run.shared_with(wanted) is some(line) {
       proof later_runs_change_nothing(label, at + 1)
-      return Sighting { line, pair: passed + run.place_of(line) }
+      return Sighting { line, pair: passed + run.place_of(line), run_end: passed + run.size() }
     }
 
     passed += run.size()
@@ -150,6 +151,12 @@ pub fn Cable.find(self, line: FeederPair) -> Positive? {
   }
 
   search(@label, Run.of_one(:live(line)))?.pair
+}
+
+// Returns the cable's pairs from the one that carries a feeder pair to the end of its run.
+pub fn Cable.run_from(self, line: FeederPair) -> Span? {
+  found = try search(@label, Run.of_one(:live(line)))
+  Span { first: found.pair, last: found.run_end }
 }
 
 pub fn Cable.content_of(self, pair: Positive) -> Content {

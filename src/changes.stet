@@ -25,7 +25,19 @@ fn parse_target(text: Str, count: Positive) -> Positive {
   target.first
 }
 
-fn parse_item(text: Str) -> Item { :pairs(labels.parse_span(text)) }
+// Reads a feeder's name and a span of its pairs, as in "7,26-28".
+fn parse_lines(text: Str) -> (Text, Span) {
+  (name, some(range)) = text.cut(',') else fail Mistake.not_a_change
+  feeder = labels.parse_feeder(name)
+  if labels.is_reserved(feeder) { fail Mistake.not_a_change }
+  (feeder, labels.parse_span(range))
+}
+
+fn parse_item(text: Str) -> Item {
+  if not text.has(',') { return :pairs(labels.parse_span(text)) }
+  (feeder, numbers) = parse_lines(text)
+  :lines(feeder, numbers)
+}
 
 pub fn parse(text: Str) -> Change {
   lower = text.lower_ascii()
@@ -33,10 +45,7 @@ pub fn parse(text: Str) -> Change {
   match words {
     ["cut", pairs] => :cut(labels.parse_span(pairs))
     ["connect", lines, "to", target] => {
-      (name, some(range)) = lines.cut(',') else fail Mistake.not_a_change
-      feeder = labels.parse_feeder(name)
-      if labels.is_reserved(feeder) { fail Mistake.not_a_change }
-      numbers = labels.parse_span(range)
+      (feeder, numbers) = parse_lines(lines)
       :connect(feeder, numbers, parse_target(target, numbers.size()))
     }
     ["move", pairs, "to", target] => {
@@ -260,7 +269,7 @@ spec fn Change.is_stopped_by(self, reason: Refusal, cable: Cable) -> Bool {
     :not_bad(pair) => @clears(pair) and pair <= cable.size and cable.carried(pair) is not :bad
     :in_use(pair, line) => @lays_on(pair) and cable.carried(pair) == :live(line)
     :already_carried(pair, line) => @brings_in(line) and cable.carried(pair) == :live(line)
-    :too_few_spares(..) => false
+    :not_carried(_) | :too_few_spares(..) => false
   }
 }
 

@@ -77,6 +77,19 @@ expect parse("clear 7,3") fails labels.Mistake.bad_number
 expect parse("move 10-12 to 51-51") fails Mistake.uneven
 expect parse("cut 3-2") fails labels.Mistake.backward
 
+test "a repair's item is a feeder's if it has a comma" {
+  expect parse(" Repair 10-12  40 07,3-4 pg1,9") == :repair([
+    :pairs(span(10, 12)),
+    :pairs(span(40, 40)),
+    :lines("7", span(3, 4)),
+    :lines("PG1", span(9, 9)),
+  ])
+  expect parse("repair 1 {each("DEAD,3", "bad,3", "BAD,3-4")}") fails Mistake.not_a_change
+  expect parse(
+    "repair {each("0", "7, 3", "1,2,3", "1 - 2", "1 to 5")}"
+  ) fails labels.Mistake.bad_number
+}
+
 test "anything else isn't a change" {
   text =
     each("", "cut", "cut 1 2", "move 1 2", "connect 7 to 1", "connect DEAD,2 to 1", "swap 1 to 2")

@@ -69,6 +69,7 @@ pub type Refusal =
   | not_bad(pair: Positive)
   | in_use(pair: Positive, line: FeederPair)
   | already_carried(pair: Positive, line: FeederPair)
+  | not_carried(line: FeederPair)
   | too_few_spares(needed: Int, available: Int)
 
 pub Refusal is Shown {
@@ -80,6 +81,7 @@ pub Refusal is Shown {
       :not_bad(pair) => "pair {pair} isn't BAD"
       :in_use(pair, line) => "pair {pair} is in use by {line}"
       :already_carried(pair, line) => "{line} is already on pair {pair}"
+      :not_carried(line) => "this cable doesn't carry feeder pair {line}"
       :too_few_spares(needed, available) => "the repair needs {needed} {if needed == 1 { "spare" } else { "spares" }}, but has {available}"
     }
   }

@@ -139,6 +139,8 @@ test "if any change is refused, no label or work is printed" with scenarios {
     ("connect 7,25-26 to 51", "7,25 is already on pair 100"),
     ("cut 100-101", "the cable ends at pair 100"),
     ("clear 50-51", "pair 50 isn't BAD"),
+    ("repair 10 101", "the cable ends at pair 100"),
+    ("repair 12,101", "this cable doesn't carry feeder pair 12,101"),
   )
 
   with_tool(() => {
@@ -257,6 +259,57 @@ test "groups are placed one at a time, singly if need be" with scenarios {
            at   pair 5: bundle 1 (White/Blue), wires White/Slate
       8. Tag as damaged
            at   pair 6: bundle 1 (White/Blue), wires Red/Blue
+      """)
+  })
+}
+
+test "a repair's items may overlap, and name lines and DEAD or BAD pairs" with scenarios {
+  with_tool(() => {
+    cable = "--size 100 '12,101-109;BAD,3;12,113-150;12,110-112;DEAD,22;7,1-25'"
+    expect run_command("splice {cable} 'repair 7,1 12,111 54 10 52'") == printed("""
+      Old label: 12,101-109;BAD,3;12,113-150;12,110-112;DEAD,22;7,1-25
+      New label: 12,101-109;BAD,3;12,113-150;12,110-110;BAD,1;12,112-112;BAD,1;12,111-111;DEAD,19;7,1-1;BAD,1;7,2-25
+
+      Work list, in order:
+      1. Move 12,111
+           from pair 52: bundle 3 (White/Green), wires White/Orange
+           to   pair 55: bundle 3 (White/Green), wires White/Slate
+      2. Move 7,1
+           from pair 76: bundle 4 (White/Brown), wires White/Blue
+           to   pair 75: bundle 3 (White/Green), wires Violet/Slate
+      3. Tag as damaged
+           at   pair 52: bundle 3 (White/Green), wires White/Orange
+      4. Tag as damaged
+           at   pair 54: bundle 3 (White/Green), wires White/Brown
+      5. Tag as damaged
+           at   pair 76: bundle 4 (White/Brown), wires White/Blue
+      """)
+  })
+}
+
+test "a repair finds a line where the earlier changes left it" with scenarios {
+  with_tool(() => {
+    cable = "--size 7 '7,1-1;BAD,2;7,4-5;7,2-3'"
+    expect run_command("splice {cable} 'clear 2-3' 'move 6-7 to 2' 'repair 7,5'") == printed("""
+      Old label: 7,1-1;BAD,2;7,4-5;7,2-3
+      New label: 7,1-4;BAD,1;7,5-5;DEAD,1
+
+      Work list, in order:
+      1. Remove the damage tag
+           at   pair 2: bundle 1 (White/Blue), wires White/Orange
+      2. Remove the damage tag
+           at   pair 3: bundle 1 (White/Blue), wires White/Green
+      3. Move 7,2
+           from pair 6: bundle 1 (White/Blue), wires Red/Blue
+           to   pair 2: bundle 1 (White/Blue), wires White/Orange
+      4. Move 7,3
+           from pair 7: bundle 1 (White/Blue), wires Red/Orange
+           to   pair 3: bundle 1 (White/Blue), wires White/Green
+      5. Move 7,5
+           from pair 5: bundle 1 (White/Blue), wires White/Slate
+           to   pair 6: bundle 1 (White/Blue), wires Red/Blue
+      6. Tag as damaged
+           at   pair 5: bundle 1 (White/Blue), wires White/Slate
       """)
   })
 }

@@ -2,9 +2,22 @@
 // on whole runs until it's sure to succeed, so naming a huge range costs nothing.
 import ./cables { Cable }
 import ./jobs { Job, Refusal }
-import ./runs { Positive, Span }
+import ./runs { FeederPair, Positive, Span }
 
-pub type Item = pairs(Span)
+// Some of the cable's pairs, by their own numbers or by the feeder pairs that they carry.
+pub type Item = pairs(Span) | lines(feeder: Text, numbers: Span)
+
+// Marks the pairs that carry these lines in `cable`, where they may be scattered over many runs.
+fn mark_lines(edit marked: Cable, cable: Cable, feeder: Text, numbers: Span) {
+  var done = 0
+  while done < numbers.size() {
+    line = FeederPair { feeder, number: numbers.first + done }
+    run = cable.run_from(line) else fail Refusal.not_carried(line)
+    count = min(run.size(), numbers.size() - done)
+    marked.mark_bad(Span { first: run.first, last: run.first + (count - 1) })
+    done += count
+  }
+}
 
 // Returns the cable with every named pair bad, so its dead pairs are the repair's spares.
 fn with_damage(cable: Cable, items: [Item]) -> Cable {
@@ -15,6 +28,7 @@ fn with_damage(cable: Cable, items: [Item]) -> Cable {
         if pairs.last > cable.size { fail Refusal.past_the_end(cable.size) }
         marked.mark_bad(pairs)
       }
+      :lines(feeder, numbers) => mark_lines(edit marked, cable, feeder, numbers)
     }
   }
 

@@ -37,6 +37,19 @@ test "a dead pair that the repair names isn't a spare" {
   expect repaired(3, "7,1;DEAD,2", "1-3") fails Refusal.too_few_spares(1, 0)
 }
 
+test "a feeder's range may be scattered over the cable, and overlap other items" {
+  expect repaired(9, "7,3-5;8,2;7,1-2;DEAD,3", each("7,2-4", "1 7,2-4 7,4", "7,4 7,2 1"))
+    == "BAD,2;7,5-5;8,2-2;7,1-1;BAD,1;7,3-4;7,2-2"
+}
+
+test "the cable has to carry every pair of a feeder's range" {
+  (items, number) = each(("7,1-5", 3), ("7,4-{largest}", 6), ("7,{largest}", largest))
+  expect repaired(6, "7,1-2;8,3;7,4-5;DEAD,1", items) fails Refusal.not_carried(FeederPair {
+    feeder: "7",
+    number,
+  })
+}
+
 test "a repair has to fit in the cable" {
   expect repaired(3, "7,1;DEAD,2", each("4", "1 3-4", "1-{largest}")) fails Refusal.past_the_end(3)
 }
@@ -46,5 +59,9 @@ test "the largest cable takes no longer, and doesn't overflow" {
     == "DEAD,{largest - 4};7,1-2;BAD,2"
   expect repaired(largest, "7,1;BAD,{largest - 2};DEAD,1", "1-{largest - 1}")
     == "BAD,{largest - 1};7,1-1"
-  expect repaired(largest, "7,1-{largest}", "1-{largest}") fails Refusal.too_few_spares(largest, 0)
+  expect repaired(
+    largest,
+    "7,1-{largest}",
+    each("1-{largest}", "7,1-{largest}"),
+  ) fails Refusal.too_few_spares(largest, 0)
 }
