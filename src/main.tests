@@ -489,13 +489,23 @@ type Request =
   | cut(first: Int, count: Int)
   | connect(feeder: Int, first: Int, count: Int, to: Int)
   | move(first: Int, count: Int, to: Int)
+  | repair(reported: List<Report>)
   | clear(first: Int, count: Int)
+
+// Damage to a feeder's pairs, or to the cable's own if it has no feeder.
+type Report { feeder: Int?, first: Int, count: Int }
+
+fn Report.written(self) -> Text {
+  numbers = "{@first}-{@first + @count - 1}"
+  if @feeder is some(feeder) { "{feeder},{numbers}" } else { numbers }
+}
 
 fn Request.written(self) -> Text {
   match self {
     :cut(first, count) => "'cut {first}-{first + count - 1}'"
     :connect(feeder, first, count, to) => "'connect {feeder},{first}-{first + count - 1} to {to}'"
     :move(first, count, to) => "'move {first}-{first + count - 1} to {to}'"
+    :repair(reported) => "'repair {reported.map(damage => damage.written()).join(" ")}'"
     :clear(first, count) => "'clear {first}-{first + count - 1}'"
   }
 }
@@ -521,6 +531,62 @@ fn model_lay(take pairs: Pairs, lines: [Line], to: Int) -> Pairs? {
   pairs
 }
 
+// Returns the indexes of the damaged pairs, lowest first.
+fn model_damage(pairs: Pairs, reported: [Report]) -> List<Int>? {
+  var named = Set<Int>()
+  for damage in reported {
+    for number in damage.first..damage.first + damage.count {
+      at = match damage.feeder {
+        some(feeder) => try pairs.find(:live(Line { feeder, number }))
+        none => number - 1
+      }
+
+      if at >= pairs.size { return none }
+      _ = named.add(at)
+    }
+  }
+
+  named.keys().sorted()
+}
+
+// Tries every place where a group could go.
+fn model_place(pairs: Pairs, group: [Int]) -> Int? {
+  List
+    .filled_by(pairs.size - group.size + 1, at => at)
+    .filter(at => pairs[at..at + group.size].all(pair => pair is :dead))
+    .min_by(at => ((at - group[0]).abs(), at))
+}
+
+// `visited` has the index of the pair in each location of the work list, in order.
+type Repaired { pairs: Pairs, visited: List<Int> }
+
+fn model_repair(start: Pairs, reported: [Report]) -> Repaired? {
+  named = try model_damage(start, reported)
+  var pairs = start, waiting = List<List<Int>>(), visited = List<Int>()
+  for at in named {
+    pairs[at] = :bad
+    if start[at] is not :live(_) { continue }
+    if not named.has(at - 1) or start[at - 1].continuation() != start[at] { waiting.push([]) }
+    waiting[waiting.size - 1].push(at)
+  }
+
+  while not waiting.is_empty() {
+    group = waiting.remove(0)
+    to = model_place(pairs, group) else {
+      if group.size == 1 { return none }
+      waiting = group.map(at => List.filled(1, at)) + waiting
+      continue
+    }
+
+    for offset, from in group {
+      pairs[to + offset] = start[from]
+      visited += [from, to + offset]
+    }
+  }
+
+  Repaired { pairs, visited: visited + named.filter(at => start[at] is not :bad) }
+}
+
 // Returns none if the request has to be refused.
 fn model_splice(take pairs: Pairs, request: Request) -> Pairs? {
   match request {
@@ -536,6 +602,7 @@ fn model_splice(take pairs: Pairs, request: Request) -> Pairs? {
       lines = try model_lift(edit pairs, first, count)
       model_lay(pairs, lines, to)
     }
+    :repair(reported) => model_repair(pairs, reported)?.pairs
     :clear(first, count) => {
       for pair in first..first + count {
         if pairs.get(pair - 1) != :bad { return none }
@@ -685,6 +752,7 @@ fn follow(take pairs: Pairs, opened: OpenCable, work: [Str]) -> Pairs {
         expect pairs[at] == if way == "from" { in_hand } else { found }
         pairs[at] = if way == "from" { :dead } else { in_hand }
       }
+      [_, "Tag", "as", "damaged"] => (found, in_hand) = (:dead, :bad)
       [_, "Remove", "the", "damage", "tag"] => (found, in_hand) = (:bad, :dead)
       words => (found, in_hand) = (:dead, :live(read_line(words[2])))
     }
@@ -715,7 +783,7 @@ fn check_splices(scheme: Scheme, start: Pairs, requests: [Request]) {
   }
 }
 
-type Kind = cut | connect | move | clear
+type Kind = cut | connect | move | repair | clear
 type Small = Int where 1 <= it <= 8
 type Feeder = Int where 1 <= it <= 2
 
@@ -724,6 +792,7 @@ fn Kind.request(self, feeder: Int, first: Int, count: Int, to: Int) -> Request {
     :cut => :cut(first, count)
     :connect => :connect(feeder, first, count, to)
     :move => :move(first, count, to)
+    :repair => :repair([Report { feeder: none, first, count }])
     :clear => :clear(first, count)
   }
 }
@@ -767,8 +836,12 @@ fn draw_start(edit rng: random.Rng, scheme: Scheme, size: Int, count: Int) -> In
 // Most requests that are drawn blindly get refused, so this keeps only a few of those.
 fn draw_requests(edit rng: random.Rng, scheme: Scheme, take pairs: Pairs) -> List<Request> {
   var requests = List<Request>()
-  while requests.size < 12 {
+  while requests.size < 20 {
     kind = Kind.all[rng.below(Kind.all.size)]
+
+    // A repair is nearly always accepted, so at an equal share it would crowd out the other kinds.
+    if kind is :repair and rng.chance(0.8) { continue }
+
     count = rng.between(1, if rng.chance(0.7) { 6 } else { 30 })
     first = draw_start(edit rng, scheme, pairs.size, count)
     to = if rng.chance(0.3) {
@@ -814,6 +887,7 @@ test "the drawn requests include accepted ones of every kind that cross a super-
           :cut(..) => :cut
           :connect(..) => :connect
           :move(..) => :move
+          :repair(_) => :repair
           :clear(..) => :clear
         })
       }
@@ -823,6 +897,55 @@ test "the drawn requests include accepted ones of every kind that cross a super-
   }
 
   expect crossing == Set.of(Kind.all)
+}
+
+// Draws a small cable of short runs, where ties are common and many groups fit nowhere.
+fn draw_crowded_cable(edit rng: random.Rng) -> Pairs {
+  var pieces = List<Pairs>(), highest_used = [0, 0]
+  for _ in 0..rng.between(1, 12) {
+    feeder = rng.between(1, 2)
+    first = highest_used[feeder - 1] + 1
+    count = rng.between(1, 4)
+    highest_used[feeder - 1] += count
+    pieces.push(List.filled_by(count, at => Pair.live(Line { feeder, number: first + at })))
+    pieces.push(List.filled(rng.between(1, 2), if rng.chance(0.2) { Pair.bad } else { Pair.dead }))
+  }
+
+  rng.shuffle(edit pieces)
+  pieces.flat_map(piece => piece)
+}
+
+test "a repair picks the model's spares, and lists its steps in the model's order" (
+  scheme: Scheme,
+  seed: u32,
+) with scenarios {
+  var rng = random.new(seed)
+  start = draw_crowded_cable(edit rng)
+  opened = scheme.open_cable(start.size)
+  with_tool(() => {
+    command = "splice {scheme.set_up(start.size)} '{model_label(start)}'"
+    for _ in 0..10 {
+      reported = List.filled_by(rng.between(1, 4), _ => if rng.chance(0.3) {
+        Report { feeder: rng.between(1, 2), first: rng.between(1, 4), count: rng.between(1, 5) }
+      } else {
+        Report { feeder: none, first: rng.between(1, start.size), count: rng.between(1, 5) }
+      })
+
+      outcome = run_command("{command} {Request.repair(reported).written()}")
+      expected = model_repair(start, reported) else {
+        expect (outcome.exit_code, outcome.stdout) == (1, "")
+        continue
+      }
+
+      expect outcome.exit_code == 0
+      lines = outcome.stdout.lines()
+      expect lines[1] == "New label: {model_label(expected.pairs)}"
+      expect follow(start, opened, lines[4..]) == expected.pairs
+
+      locations = lines.filter_map(line => line.cut_text(" pair ").1)
+      expect locations.map(location => pick_out(opened, location) - 1) == expected.visited
+    }
+  })
 }
 
 test "a crew that goes by colors can move every line of a cable along by one" with scenarios {

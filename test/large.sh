@@ -16,3 +16,13 @@ label=$(awk 'BEGIN { for (n = 4199; n >= 1; n--) printf "1,%d-%d;", n, n }')
 grep -q 'is on pair 4199:' out
 "$PROGRAM" splice --size 4200 "${label}DEAD,1" 'move 1-4199 to 2' > out
 test "$(sed -n 2p out)" = "New label: DEAD,1;${label%;}"
+
+"$PROGRAM" splice --size 1000000 '1,1-500000;DEAD,500000' 'repair 1,1-500000' 'clear 2-500000' > out
+test "$(sed -n 2p out)" = 'New label: BAD,1;DEAD,499999;1,1-500000'
+test "$(grep -c '^[0-9]' out)" = 1499999
+
+# No two spares are neighbors, so each of these lines is placed singly.
+label=$(awk 'BEGIN { for (n = 1; n <= 1400; n++) printf ";DEAD,1;2,%d-%d", n, n }')
+repaired=$(awk 'BEGIN { for (n = 1; n <= 1400; n++) printf ";1,%d-%d;2,%d-%d", n, n, n, n }')
+"$PROGRAM" splice --size 4200 "1,1-1400$label" 'repair 1-1400' > out
+test "$(sed -n 2p out)" = "New label: BAD,1400$repaired"
