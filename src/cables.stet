@@ -182,44 +182,48 @@ pub fn Cable.content_of(self, pair: Positive) -> Content {
 
 // Returns the label with `patch` in place of the pairs from `first` on, which may split a run or
 // let its neighbors merge.
-fn relabeled(label: [Run], first: Positive, patch: Run) -> List<Run> {
+fn relabeled(take label: List<Run>, first: Positive, patch: Run) -> List<Run> {
   proved require first - 1 + patch.size() <= total(label) <= Int.max_value()
   claim never panics
-  claim total(result) == total(label) and is_merged(result)
+  claim total(result) == total(old label) and is_merged(result)
   claim every pair: Int {
     carried_by(result, pair)
       == if 0 <= pair - first < patch.size() {
         patch.carried(pair - first + 1)
       } else {
-        carried_by(label, pair)
+        carried_by(old label, pair)
       }
   }
 
   last = first - 1 + patch.size()
   var rewritten = List<Run>(), passed = 0
-  for at, run in label {
-    invariant passed == total(label[..at]) and passed == total(rewritten) and is_merged(rewritten)
+  rewritten.reserve(label.size)
+  for at, run in take label {
+    invariant passed == total((old label)[..at])
+      and passed == total(rewritten)
+      and is_merged(rewritten)
     invariant every pair: Int {
       carried_by(rewritten, pair)
         == if first <= pair <= min(last, passed) {
           patch.carried(pair - first + 1)
         } else {
-          carried_by(label[..at], pair)
+          carried_by((old label)[..at], pair)
         }
     }
 
-    // The patch covers this run's pairs after its first `kept`, as far as the one at `end`.
-    kept = max(first - 1 - passed, 0)
-    end = min(last - passed, run.size())
-    if kept < end {
+    size = run.size()  // Reading this first lets the run be moved, and not copied.
+    if passed < last and first - passed <= size {
+      // The patch covers this run's pairs after its first `kept`, as far as the one at `end`.
+      kept = max(first - 1 - passed, 0)
+      end = min(last - passed, size)
       if kept > 0 { append(edit rewritten, run.part(0, kept)) }
       append(edit rewritten, patch.part(passed + kept - (first - 1), end - kept))
-      if end < run.size() { append(edit rewritten, run.part(end, run.size() - end)) }
+      if end < size { append(edit rewritten, run.part(end, size - end)) }
     } else {
       append(edit rewritten, run)
     }
 
-    passed += run.size()
+    passed += size
   }
 
   rewritten

@@ -55,8 +55,8 @@ pub fn Run.size(self) -> Positive {
   }
 
   match self {
-    :dead(count) | :bad(count) => count
     :live(_, numbers) => numbers.size()
+    :dead(count) | :bad(count) => count
   }
 }
 
