@@ -1,6 +1,8 @@
 // A cable, and what each of its pairs carries. Only this module can make or change one, so its
 // claims hold for every label that the program prints.
-import ./runs { Content, FeederPair, Kind, Positive, Run, Span, may_merge }
+import ./runs {
+  Content, FeederPair, Kind, Positive, Run, Span, are_in_order, covers, may_merge, total_size,
+}
 
 pub spec fn total(label: [Run]) -> Int {
   claim result >= 0
@@ -80,6 +82,12 @@ fn search(label: [Run], wanted: Run) -> Sighting? {
     wanted.has(found.line) and carried_by(label, found.pair) == :live(found.line)
   }
 
+  claim if result is some(found) {
+    found.pair <= found.run_end <= total(label) and every pair in found.pair..=found.run_end {
+      carried_by(label, pair).follows(found.line, pair - found.pair)
+    }
+  }
+
   claim if result is none {
     every pair: Int {
       if carried_by(label, pair) is :live(line) { not wanted.has(line) }
@@ -109,6 +117,18 @@ proof fn later_runs_change_nothing(label: [Run], kept: Int) {
   }
 
   if kept < label.size { later_runs_change_nothing(label[..label.size - 1], kept) }
+}
+
+proof fn run_is_carried(label: [Run], at: Int) {
+  require 0 <= at < label.size
+
+  spec passed = total(label[..at])
+  claim passed + label[at].size() == total(label[..at + 1]) <= total(label)
+  claim every pair in passed + 1..=passed + label[at].size() {
+    carried_by(label, pair).kind() == label[at].kind()
+  }
+
+  later_runs_change_nothing(label, at + 1)
 }
 
 pub fn Cable.new(size: Positive, written: [Run]) -> Cable {
@@ -143,6 +163,10 @@ pub fn Cable.new(size: Positive, written: [Run]) -> Cable {
 
 pub spec fn Cable.carried(self, pair: Int) -> Content { carried_by(@label, pair) }
 
+pub spec fn Cable.has(self, line: FeederPair) -> Bool {
+  any pair: Int { @carried(pair) == :live(line) }
+}
+
 // Returns the number of the cable's pair that carries a feeder pair.
 pub fn Cable.find(self, line: FeederPair) -> Positive? {
   claim if result is some(pair) { pair <= @size and @carried(pair) == :live(line) }
@@ -155,6 +179,12 @@ pub fn Cable.find(self, line: FeederPair) -> Positive? {
 
 // Returns the cable's pairs from the one that carries a feeder pair to the end of its run.
 pub fn Cable.run_from(self, line: FeederPair) -> Span? {
+  claim (result is not none) == @has(line)
+  claim if result is some(run) {
+    run.last <= @size
+      and every pair in run.first..=run.last { @carried(pair).follows(line, pair - run.first) }
+  }
+
   found = try search(@label, Run.of_one(:live(line)))
   Span { first: found.pair, last: found.run_end }
 }
@@ -271,6 +301,20 @@ pub fn Cable.nearest_room(self, target: Positive, count: Positive) -> Positive? 
   var best: Positive? = none, passed = 0
   for at, run in @label {
     invariant passed == total(@label[..at])
+    invariant if best is some(chosen) { chosen <= passed and @has_room(chosen, count) }
+    invariant every other: Int {
+      if other <= passed and @has_room(other, count) {
+        best is some(chosen) and not is_nearer(other, chosen, target)
+      }
+    }
+
+    proof run_is_carried(@label, at)
+
+    // The label is merged, so no room goes on past the end of a dead run.
+    spec next = passed + run.size() + 1
+    prove if run is :dead(_) and next <= @size { @carried(next) is not :dead } by {
+      run_is_carried(@label, at + 1)
+    }
 
     if run is :dead(size) and size >= count {
       first: Positive = target.clamp(passed + 1, passed + (size - count) + 1)
@@ -288,20 +332,53 @@ pub fn Cable.nearest_room(self, target: Positive, count: Positive) -> Positive? 
 // and finishes at the pair `end`.
 type Bookmark { taken: Int = 0, end: Int = 0, kind: Kind = :dead }
 
-fn Bookmark.take_run(edit self, label: [Run]) {
-  run = label[@taken]
+spec fn Bookmark.is_past(self, passed: Int, cable: Cable) -> Bool {
+  0 <= @taken <= cable.label.size
+    and @end == total(cable.label[..@taken])
+    and passed <= @end <= cable.size
+    and every pair in passed + 1..=@end { cable.carried(pair).kind() == @kind }
+}
+
+fn Bookmark.take_run(edit self, cable: Cable) {
+  proved require @is_past(@end, cable) and @end < cable.size
+  claim @is_past(old @end, cable) and @end > old @end
+
+  proof run_is_carried(cable.label, @taken)
+  run = cable.label[@taken]
   self = Bookmark { taken: @taken + 1, end: @end + run.size(), kind: run.kind() }
+}
+
+pub spec fn goes(before: Cable, after: Cable, was: Kind, now: Kind, pair: Int) -> Bool {
+  before.carried(pair).kind() == was and after.carried(pair).kind() == now
 }
 
 // Returns the pairs that are of the kind `was` in one cable and `now` in the other, lowest first. A
 // span ends where a run of either label does.
 pub fn compare(before: Cable, after: Cable, was: Kind, now: Kind) -> List<Span> {
   require before.size == after.size
+  claim never panics
+  claim are_in_order(result)
+  claim every pair: Int {
+    covers(result, pair) == (1 <= pair <= before.size and goes(before, after, was, now, pair))
+  }
+
+  claim total_size(result)
+    == range_list(1, before.size + 1).count(pair => goes(before, after, was, now, pair))
 
   var spans = List<Span>(), passed = 0, in_before = Bookmark {}, in_after = Bookmark {}
   while passed < before.size {
-    if in_before.end == passed { in_before.take_run(before.label) }
-    if in_after.end == passed { in_after.take_run(after.label) }
+    decreases before.size - passed
+    invariant passed >= 0 and in_before.is_past(passed, before) and in_after.is_past(passed, after)
+    invariant are_in_order(spans) and every earlier in spans { earlier.last <= passed }
+    invariant every pair: Int {
+      covers(spans, pair) == (1 <= pair <= passed and goes(before, after, was, now, pair))
+    }
+
+    invariant total_size(spans)
+      == range_list(1, passed + 1).count(pair => goes(before, after, was, now, pair))
+
+    if in_before.end == passed { in_before.take_run(before) }
+    if in_after.end == passed { in_after.take_run(after) }
     span = Span { first: passed + 1, last: min(in_before.end, in_after.end) }
     if in_before.kind == was and in_after.kind == now { spans.push(span) }
     passed = span.last

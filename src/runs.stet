@@ -22,12 +22,27 @@ pub fn Span.size(self) -> Positive { @last - @first + 1 }
 
 pub spec fn Span.has(self, number: Int) -> Bool { @first <= number <= @last }
 
+pub spec fn covers(spans: [Span], number: Int) -> Bool { spans.any(span => span.has(number)) }
+
+pub spec fn total_size(spans: [Span]) -> Int { spans.sum(span => span.last - span.first + 1) }
+
+pub spec fn are_in_order(spans: [Span]) -> Bool {
+  every j in 0..spans.size {
+    every i in 0..j { spans[i].last < spans[j].first }
+  }
+}
+
 pub spec fn Content.kind(self) -> Kind {
   match self {
     :dead => :dead
     :bad => :bad
     :live(_) => :live
   }
+}
+
+// Whether this is the feeder pair that comes `count` after `line`.
+pub spec fn Content.follows(self, line: FeederPair, count: Int) -> Bool {
+  self is :live(later) and later.feeder == line.feeder and later.number == line.number + count
 }
 
 pub fn Run.kind(self) -> Kind {
