@@ -69,7 +69,7 @@ spec fn are_live(cable: Cable, pairs: Span) -> Bool {
 fn cut(edit job: Job, from: Span) {
   claim job.before == old job.before
   claim if fails Refusal(reason) { Change.cut(from).is_stopped_by(reason, old job.after) }
-  claim if succeeds { Change.cut(from).adds_steps(old job.steps, job.steps) }
+  claim if succeeds { Change.cut(from).adds_steps(old job, job) }
 
   // It's accepted exactly when all of the named pairs are in the cable, and live.
   claim succeeds == (from.last <= (old job.after).size and are_live(old job.after, from))
@@ -92,9 +92,7 @@ fn connect(edit job: Job, feeder: Text, numbers: Span, to: Positive) {
     Change.connect(feeder, numbers, to).is_stopped_by(reason, old job.after)
   }
 
-  claim if succeeds {
-    Change.connect(feeder, numbers, to).adds_steps(old job.steps, job.steps)
-  }
+  claim if succeeds { Change.connect(feeder, numbers, to).adds_steps(old job, job) }
 
   // It's accepted exactly when it fits on dead pairs, and the cable has none of its lines yet.
   spec last = to + numbers.last - numbers.first
@@ -124,7 +122,7 @@ fn connect(edit job: Job, feeder: Text, numbers: Span, to: Positive) {
     // There's a step for each line so far. The prover is slow to find this by itself.
     invariant job.steps.size == (old job.steps).size + done
       and every at in (old job.steps).size..job.steps.size {
-        Change.connect(feeder, numbers, to).asks_for(job.steps[at])
+        Change.connect(feeder, numbers, to).asks_for(job.steps[at], old job.after)
       }
 
     invariant every pair: Int {
@@ -155,7 +153,7 @@ fn move(edit job: Job, from: Span, to: Positive) {
   claim job.before == old job.before
   claim if fails Refusal(reason) { Change.move(from, to).is_stopped_by(reason, old job.after) }
 
-  claim if succeeds { Change.move(from, to).adds_steps(old job.steps, job.steps) }
+  claim if succeeds { Change.move(from, to).adds_steps(old job, job) }
 
   // It's accepted exactly when live lines go somewhere else in the cable, onto pairs that are dead
   // or that they leave.
@@ -200,10 +198,25 @@ fn clear(edit job: Job, pairs: Span) {
   claim succeeds == Change.clear(pairs).is_allowed(old job.after)
   claim if fails Refusal(reason) { Change.clear(pairs).is_stopped_by(reason, old job.after) }
   claim if succeeds { Change.clear(pairs).is_made(old job.after, job.after) }
-  claim if succeeds { Change.clear(pairs).adds_steps(old job.steps, job.steps) }
+  claim if succeeds { Change.clear(pairs).adds_steps(old job, job) }
 
   check_fits(job, pairs.first, pairs.size())
-  for done in 0..pairs.size() { job.untag(pairs.first + done) }
+  for done in 0..pairs.size() {
+    invariant job.follows(old job, done) and every at in (old job.steps).size..job.steps.size {
+      Change.clear(pairs).asks_for(job.steps[at], old job.after)
+    }
+
+    invariant every pair: Int {
+      had = (old job.after).carried(pair)
+      if 0 <= pair - pairs.first < done {
+        had is :bad and job.after.carried(pair) is :dead
+      } else {
+        job.after.carried(pair) == had
+      }
+    }
+
+    job.untag(pairs.first + done)
+  }
 }
 
 spec fn Change.lifts(self, pair: Int) -> Bool {
@@ -218,6 +231,10 @@ spec fn Change.clears(self, pair: Int) -> Bool {
   self is :clear(pairs) and pairs.first <= pair <= pairs.last
 }
 
+spec fn Change.reports_damage(self, pair: Int, content: Content) -> Bool {
+  self is :repair(items) and repairs.names(items, pair, content)
+}
+
 spec fn Change.brings_in(self, line: FeederPair) -> Bool {
   self is :connect(feeder, numbers, _) and Run.live(feeder, numbers).has(line)
 }
@@ -227,27 +244,27 @@ spec fn Change.highest_pair(self) -> Int {
     :cut(pairs) | :clear(pairs) => pairs.last
     :connect(_, numbers, to) => to + numbers.last - numbers.first
     :move(from, to) => max(from.last, to + from.last - from.first)
-    :repair(_) => 0
+    :repair(_) => 0  // A repair's items have their own rules.
   }
 }
 
-// What a pair should carry once the change has been made. It's made whole here, where the code
-// makes it a pair at a time.
-spec fn Change.intended(self, cable: Cable, pair: Int) -> Content {
-  match self {
-    :connect(feeder, numbers, to) if @lays_on(pair) =>
-      Run.live(feeder, numbers).carried(pair - to + 1)
-    :move(from, to) if @lays_on(pair) => cable.carried(from.first + pair - to)
-    else => if @lifts(pair) or @clears(pair) { :dead } else { cable.carried(pair) }
-  }
-}
-
+// The change is made whole here, where the code makes it a pair at a time.
 spec fn Change.is_made(self, before: Cable, after: Cable) -> Bool {
-  every pair: Int { after.carried(pair) == @intended(before, pair) }
+  if self is :repair(items) { return repairs.is_made(before, after, items) }
+
+  every pair: Int {
+    after.carried(pair) == match self {
+      :connect(feeder, numbers, to) if @lays_on(pair) =>
+        Run.live(feeder, numbers).carried(pair - to + 1)
+      :move(from, to) if @lays_on(pair) => before.carried(from.first + pair - to)
+      else => if @lifts(pair) or @clears(pair) { :dead } else { before.carried(pair) }
+    }
+  }
 }
 
 // Whether a change has to be accepted.
 spec fn Change.is_allowed(self, cable: Cable) -> Bool {
+  if self is :repair(items) { return repairs.is_allowed(cable, items) }
   if self is :move(from, to) and to == from.first { return false }
 
   @highest_pair() <= cable.size and every pair: Int {
@@ -262,6 +279,8 @@ spec fn Change.is_allowed(self, cable: Cable) -> Bool {
 
 // Whether the reason is true of the cable, and is about a pair or a line that this change names.
 spec fn Change.is_stopped_by(self, reason: Refusal, cable: Cable) -> Bool {
+  if self is :repair(items) { return repairs.is_stopped_by(reason, cable, items) }
+
   match reason {
     :past_the_end(size) => size == cable.size and @highest_pair() > size
     :already_dead(pair) => @lifts(pair) and pair <= cable.size and cable.carried(pair) is :dead
@@ -273,30 +292,30 @@ spec fn Change.is_stopped_by(self, reason: Refusal, cable: Cable) -> Bool {
   }
 }
 
-spec fn Change.asks_for(self, step: Step) -> Bool {
+spec fn Change.asks_for(self, step: Step, cable: Cable) -> Bool {
   match (self, step) {
     (:cut(_), :cut(_, source)) => @lifts(source)
     (:connect(feeder, numbers, to), :connect(line, target)) =>
       Run.live(feeder, numbers).carried(target - to + 1) == :live(line)
     (:move(from, to), :move(_, source, target)) =>
       @lifts(source) and target - to == source - from.first
+    (:repair(items), _) => repairs.asks_for(step, cable, items)
     (:clear(_), :untag(at)) => @clears(at)
     else => false
   }
 }
 
-spec fn Change.line_count(self) -> Int {
+spec fn Change.step_count(self, cable: Cable) -> Int {
   match self {
     :cut(span) | :connect(_, span, _) | :move(span, _) | :clear(span) => span.last - span.first + 1
-    :repair(_) => 0
+    :repair(items) => repairs.step_count(cable, items)
   }
 }
 
-// Whether `steps` is the `earlier` ones, and then as many of this change's as it has lines.
-spec fn Change.adds_steps(self, earlier: [Step], steps: [Step]) -> Bool {
-  steps.size == earlier.size + @line_count()
-    and steps[..earlier.size] == earlier
-    and every at in earlier.size..steps.size { @asks_for(steps[at]) }
+// Whether the job has the `earlier` one's steps, and then all of this change's.
+spec fn Change.adds_steps(self, earlier: Job, job: Job) -> Bool {
+  job.follows(earlier, @step_count(earlier.after))
+    and every at in earlier.steps.size..job.steps.size { @asks_for(job.steps[at], earlier.after) }
 }
 
 fn make(edit job: Job, change: Change) {
@@ -304,7 +323,7 @@ fn make(edit job: Job, change: Change) {
   claim succeeds == change.is_allowed(old job.after)
   claim if fails Refusal(reason) { change.is_stopped_by(reason, old job.after) }
   claim if succeeds { change.is_made(old job.after, job.after) }
-  claim if succeeds { change.adds_steps(old job.steps, job.steps) }
+  claim if succeeds { change.adds_steps(old job, job) }
 
   match change {
     :cut(from) => cut(edit job, from)
@@ -323,7 +342,7 @@ spec fn leads_to(cable: Cable, changes: [Change], job: Job) -> Bool {
     leads_to(cable, changes[..changes.size - 1], earlier)
       and change.is_allowed(earlier.after)
       and change.is_made(earlier.after, job.after)
-      and change.adds_steps(earlier.steps, job.steps)
+      and change.adds_steps(earlier, job)
   }
 }
 
@@ -346,8 +365,8 @@ pub fn plan(cable: Cable, changes: [Change]) -> Job {
     }
   }
 
-  // The crew is never sent to a pair that no change names, even to borrow it and put it back.
-  claim if succeeds {
+  // Only a repair sends the crew to a pair that no change names, even to borrow it and put it back.
+  claim if succeeds and not changes.any(change => change is :repair(_)) {
     every step in result.steps {
       every pair: Int {
         if step.touches(pair) {
@@ -357,8 +376,8 @@ pub fn plan(cable: Cable, changes: [Change]) -> Job {
     }
   }
 
-  // A dead pair may be damaged, so it stays dead unless a change says to put a line on it.
-  claim if succeeds {
+  // Only a repair may use a dead pair without being told to put a line on it.
+  claim if succeeds and not changes.any(change => change is :repair(_)) {
     every pair: Int {
       if cable.carried(pair) is :dead and not changes.any(change => change.lays_on(pair)) {
         result.after.carried(pair) is :dead
@@ -375,11 +394,14 @@ pub fn plan(cable: Cable, changes: [Change]) -> Job {
     }
   }
 
-  // A working line stays on its pair, unless a change says to cut or move that pair.
+  // A working line stays on its pair, and no step touches it, unless a change says to cut, move or
+  // repair that pair.
   claim if succeeds {
     every pair: Int {
-      if cable.carried(pair) is :live(_) and not changes.any(change => change.lifts(pair)) {
-        result.after.carried(pair) == cable.carried(pair)
+      had = cable.carried(pair)
+      is_named = changes.any(change => change.lifts(pair) or change.reports_damage(pair, had))
+      if had is :live(_) and not is_named {
+        result.after.carried(pair) == had and every step in result.steps { not step.touches(pair) }
       }
     }
   }

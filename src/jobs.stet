@@ -62,6 +62,13 @@ pub type Job {
   claim every pair: Int { @after.carried(pair) == carried_after(@before, @steps, pair) }
   claim is_safe(@before, @steps)
 
+// Whether this is the job `start`, with `count` more steps.
+pub spec fn Job.follows(self, start: Job, count: Int) -> Bool {
+  @before == start.before
+    and @steps.size == start.steps.size + count
+    and start.steps.is_prefix_of(@steps)
+}
+
 pub type Refusal =
   | past_the_end(size: Positive)
   | already_dead(pair: Positive)
@@ -158,6 +165,8 @@ pub fn Job.move(edit self, from: Positive, to: Positive) {
         }
     }
   }
+
+  claim every line: FeederPair { @after.has(line) == (old @after).has(line) }
 
   line = @line_to_lift(from)
   @check_is_free(to)

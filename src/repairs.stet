@@ -1,28 +1,167 @@
 // The repair change, which moves the lines on damaged pairs to spares of its own choosing. It works
 // on whole runs until it's sure to succeed, so naming a huge range costs nothing.
 import ./cables { Cable }
-import ./jobs { Job, Refusal }
-import ./runs { FeederPair, Positive, Span }
+import ./jobs { Job, Refusal, Step }
+import ./runs { Content, FeederPair, Positive, Run, Span, are_in_order, covers, total_size }
 
 // Some of the cable's pairs, by their own numbers or by the feeder pairs that they carry.
 pub type Item = pairs(Span) | lines(feeder: Text, numbers: Span)
 
+spec fn Item.names(self, pair: Int, content: Content) -> Bool {
+  match self {
+    :pairs(pairs) => pairs.has(pair)
+    :lines(feeder, numbers) => content is :live(line) and Run.live(feeder, numbers).has(line)
+  }
+}
+
+// Whether the items name a pair that carries this when the repair begins.
+pub spec fn names(items: [Item], pair: Int, content: Content) -> Bool {
+  items.any(item => item.names(pair, content))
+}
+
+spec fn Item.is_in(self, cable: Cable) -> Bool {
+  match self {
+    :pairs(pairs) => pairs.last <= cable.size
+    :lines(feeder, numbers) => every number in numbers.first..=numbers.last {
+      cable.has(FeederPair { feeder, number })
+    }
+  }
+}
+
+spec fn needs_move(cable: Cable, items: [Item], pair: Int) -> Bool {
+  names(items, pair, cable.carried(pair)) and cable.carried(pair) is :live(_)
+}
+
+spec fn needs_tag(cable: Cable, items: [Item], pair: Int) -> Bool {
+  names(items, pair, cable.carried(pair)) and cable.carried(pair) is not :bad
+}
+
+spec fn is_spare(cable: Cable, items: [Item], pair: Int) -> Bool {
+  not names(items, pair, cable.carried(pair)) and cable.carried(pair) is :dead
+}
+
+spec fn move_count(cable: Cable, items: [Item]) -> Int {
+  range_list(1, cable.size + 1).count(pair => needs_move(cable, items, pair))
+}
+
+spec fn spare_count(cable: Cable, items: [Item]) -> Int {
+  range_list(1, cable.size + 1).count(pair => is_spare(cable, items, pair))
+}
+
+pub spec fn step_count(cable: Cable, items: [Item]) -> Int {
+  move_count(cable, items)
+    + range_list(1, cable.size + 1).count(pair => needs_tag(cable, items, pair))
+}
+
+// It's enough to have a spare for each line, however they're scattered.
+pub spec fn is_allowed(cable: Cable, items: [Item]) -> Bool {
+  items.all(item => item.is_in(cable)) and move_count(cable, items) <= spare_count(cable, items)
+}
+
+pub spec fn is_stopped_by(reason: Refusal, cable: Cable, items: [Item]) -> Bool {
+  match reason {
+    :past_the_end(size) =>
+      size == cable.size and items.any(item => item is :pairs(pairs) and pairs.last > size)
+    :not_carried(line) => not cable.has(line)
+      and items.any(item => item is :lines(feeder, numbers) and Run.live(feeder, numbers).has(line))
+    :too_few_spares(needed, available) => needed > available
+      and needed == move_count(cable, items)
+      and available == spare_count(cable, items)
+    else => false
+  }
+}
+
+// Every named pair is bad, and of the others only spares have changed. No line is lost or gained.
+pub spec fn is_made(before: Cable, after: Cable, items: [Item]) -> Bool {
+  (every line: FeederPair { after.has(line) == before.has(line) }) and every pair: Int {
+    if names(items, pair, before.carried(pair)) {
+      after.carried(pair) is :bad
+    } else if is_spare(before, items, pair) {
+      after.carried(pair) is not :bad
+    } else {
+      after.carried(pair) == before.carried(pair)
+    }
+  }
+}
+
+pub spec fn asks_for(step: Step, cable: Cable, items: [Item]) -> Bool {
+  match step {
+    :move(_, from, to) => needs_move(cable, items, from) and is_spare(cable, items, to)
+    :tag(at) => needs_tag(cable, items, at)
+    else => false
+  }
+}
+
 // Marks the pairs that carry these lines in `cable`, where they may be scattered over many runs.
 fn mark_lines(edit marked: Cable, cable: Cable, feeder: Text, numbers: Span) {
+  proved require marked.size == cable.size
+  spec item = Item.lines(feeder, numbers)
+  claim marked.size == cable.size
+  claim succeeds == item.is_in(cable)
+  claim if fails Refusal(reason) {
+    reason is :not_carried(line) and Run.live(feeder, numbers).has(line) and not cable.has(line)
+  }
+
+  claim if succeeds {
+    every pair: Int {
+      marked.carried(pair)
+        == if item.names(pair, cable.carried(pair)) { :bad } else { (old marked).carried(pair) }
+    }
+  }
+
   var done = 0
   while done < numbers.size() {
+    invariant 0 <= done <= numbers.size() and marked.size == cable.size
+    invariant every number in numbers.first..numbers.first + done {
+      cable.has(FeederPair { feeder, number })
+    }
+
+    invariant every pair: Int {
+      is_done = cable.carried(pair) is :live(found)
+        and found.feeder == feeder
+        and 0 <= found.number - numbers.first < done
+      marked.carried(pair) == if is_done { :bad } else { (old marked).carried(pair) }
+    }
+
     line = FeederPair { feeder, number: numbers.first + done }
     run = cable.run_from(line) else fail Refusal.not_carried(line)
     count = min(run.size(), numbers.size() - done)
+    prove every number in line.number..line.number + count {
+      cable.has(FeederPair { feeder, number })
+    } by {
+      prove cable.carried(run.first + number - line.number) == :live(FeederPair { feeder, number })
+    }
+
+    prove every pair: Int {
+      if cable.carried(pair) is :live(found)
+          and found.feeder == feeder
+          and 0 <= found.number - line.number < count {
+        cable.carried(run.first + found.number - line.number) == cable.carried(pair)
+      }
+    }
+
     marked.mark_bad(Span { first: run.first, last: run.first + (count - 1) })
     done += count
   }
 }
 
+spec fn is_marked(marked: Cable, cable: Cable, items: [Item]) -> Bool {
+  marked.size == cable.size and every pair: Int {
+    had = cable.carried(pair)
+    marked.carried(pair) == if names(items, pair, had) { :bad } else { had }
+  }
+}
+
 // Returns the cable with every named pair bad, so its dead pairs are the repair's spares.
 fn with_damage(cable: Cable, items: [Item]) -> Cable {
+  claim succeeds == items.all(item => item.is_in(cable))
+  claim if fails Refusal(reason) { is_stopped_by(reason, cable, items) }
+  claim if succeeds { is_marked(result, cable, items) }
+
   var marked = cable
-  for item in items {
+  for at, item in items {
+    invariant is_marked(marked, cable, items[..at])
+
     match item {
       :pairs(pairs) => {
         if pairs.last > cable.size { fail Refusal.past_the_end(cable.size) }
@@ -35,33 +174,117 @@ fn with_damage(cable: Cable, items: [Item]) -> Cable {
   marked
 }
 
-fn count_pairs(spans: [Span]) -> Int { spans.sum(span => span.size()) }
+fn count_pairs(spans: [Span]) -> Int {
+  proved require total_size(spans) <= Int.max_value()
+  claim never panics
+  claim result == total_size(spans)
+
+  spans.sum(span => span.size())
+}
+
+fn push_pairs(edit pairs: List<Positive>, span: Span) {
+  spec start = (old pairs).size
+  claim pairs.size == start + span.size() and pairs[..start] == old pairs
+  claim every at in start..pairs.size { pairs[at] == span.first + at - start }
+  claim every pair: Positive { pairs.has(pair) == ((old pairs).has(pair) or span.has(pair)) }
+
+  for done in 0..span.size() {
+    invariant every pair: Positive {
+      pairs.has(pair) == ((old pairs).has(pair) or 0 <= pair - span.first < done)
+    }
+
+    pairs.push(span.first + done)
+  }
+}
+
+spec fn is_rising(pairs: [Positive]) -> Bool {
+  every j in 0..pairs.size {
+    every i in 0..j { pairs[i] < pairs[j] }
+  }
+}
 
 fn list_pairs(spans: [Span]) -> List<Positive> {
+  proved require are_in_order(spans)
+  claim result.size == total_size(spans) and is_rising(result)
+  claim every pair: Positive { result.has(pair) == covers(spans, pair) }
+
   var pairs = List<Positive>()
-  for span in spans {
-    for done in 0..span.size() { pairs.push(span.first + done) }
+  for at, span in spans {
+    invariant pairs.size == total_size(spans[..at]) and is_rising(pairs)
+    invariant every pair: Positive { pairs.has(pair) == covers(spans[..at], pair) }
+
+    push_pairs(edit pairs, span)
   }
 
   pairs
 }
 
 // The spares that have been `chosen`, in order. Those that remain are the dead pairs of `rest`.
-type Spares { chosen: List<Positive>, rest: Cable }
+type Spares { chosen: List<Positive>, rest: Cable, marked: ProofOnly<Cable> }
+  claim @are_from(@marked)
+
+spec fn dead_count(cable: Cable) -> Int {
+  range_list(1, cable.size + 1).count(pair => cable.carried(pair) is :dead)
+}
+
+// Whether these are the dead pairs of `marked`, and none has been chosen twice.
+spec fn Spares.are_from(self, marked: Cable) -> Bool {
+  @rest.size == marked.size
+    and @chosen.size + dead_count(@rest) == dead_count(marked)
+    and (every pair: Int {
+      if @rest.carried(pair) is :dead { marked.carried(pair) is :dead }
+    })
+    and every at, pair in @chosen {
+      pair <= marked.size
+        and marked.carried(pair) is :dead
+        and @rest.carried(pair) is not :dead
+        and every earlier in 0..at { @chosen[earlier] != pair }
+    }
+}
+
+proof fn marking_uses_up(before: Cable, after: Cable, used: Span, end: Int) {
+  require end >= 1
+  require every pair: Int {
+    if used.has(pair) {
+      before.carried(pair) is :dead and after.carried(pair) is :bad
+    } else {
+      after.carried(pair) == before.carried(pair)
+    }
+  }
+
+  claim range_list(1, end).count(pair => before.carried(pair) is :dead)
+    == range_list(1, end).count(pair => after.carried(pair) is :dead)
+      + max(min(end, used.last + 1) - used.first, 0)
+
+  if end > 1 { marking_uses_up(before, after, used, end - 1) }
+}
 
 fn Spares.choose(edit self, first: Positive, count: Positive) {
-  for done in 0..count { @chosen.push(first + done) }
-  @rest.mark_bad(Span { first, last: first + (count - 1) })
+  proved require @rest.has_room(first, count)
+  claim @chosen.size == (old @chosen).size + count and @marked == old @marked
+
+  used = Span { first, last: first + (count - 1) }
+  push_pairs(edit @chosen, used)
+  @rest.mark_bad(used)
+  proof marking_uses_up(old @rest, @rest, used, @rest.size + 1)
 }
 
 // A group stays together if it can. Otherwise each of its lines takes the spare nearest to it.
 fn Spares.choose_for(edit self, group: Span) {
+  proved require @chosen.size + group.size() <= dead_count(@marked)
+  claim never panics
+  claim @chosen.size == (old @chosen).size + group.size() and @marked == old @marked
+
   if @rest.nearest_room(group.first, group.size()) is some(first) {
     @choose(first, group.size())
     return
   }
 
   for done in 0..group.size() {
+    invariant @chosen.size == (old @chosen).size + done and @marked == old @marked
+
+    prove dead_count(@rest) > 0
+    prove any pair in range_list(1, @rest.size + 1) { @rest.has_room(pair, 1) }
     spare = @rest.nearest_room(group.first + done, 1) else panic("the spares were counted")
     @choose(spare, 1)
   }
@@ -69,21 +292,129 @@ fn Spares.choose_for(edit self, group: Span) {
 
 // Returns a spare for each line of each group, in order.
 fn choose_spares(marked: Cable, groups: [Span]) -> List<Positive> {
-  var spares = Spares { chosen: [], rest: marked }
-  for group in groups { spares.choose_for(group) }
+  proved require total_size(groups) <= dead_count(marked)
+  claim never panics
+  claim result.size == total_size(groups)
+  claim every at, pair in result {
+    pair <= marked.size
+      and marked.carried(pair) is :dead
+      and every earlier in 0..at { result[earlier] != pair }
+  }
+
+  var spares = Spares { chosen: [], rest: marked, marked: proof_only(marked) }
+  for at, group in groups {
+    invariant spares.chosen.size == total_size(groups[..at]) and spares.marked == marked
+
+    spares.choose_for(group)
+  }
+
   spares.chosen
 }
 
+// Whether the job has gone on from `start` by moving the lines on the first `count` sources.
+spec fn has_moved(
+  start: Job,
+  job: Job,
+  sources: [Positive],
+  targets: [Positive],
+  count: Int,
+) -> Bool {
+  0 <= count <= sources.size
+    and sources.size == targets.size
+    and job.follows(start, count)
+    and (every at in start.steps.size..job.steps.size {
+      job.steps[at] is :move(_, from, to) and sources.has(from) and targets.has(to)
+    })
+    and (every line: FeederPair { job.after.has(line) == start.after.has(line) })
+    and every pair: Positive {
+      if sources[..count].has(pair) {
+        job.after.carried(pair) is :dead
+      } else if targets[..count].has(pair) {
+        job.after.carried(pair) is :live(_)
+      } else {
+        job.after.carried(pair) == start.after.carried(pair)
+      }
+    }
+}
+
+fn move_lines(edit job: Job, sources: [Positive], targets: [Positive]) {
+  proved require sources.size == targets.size and is_rising(sources)
+  proved require every pair in sources { job.after.carried(pair) is :live(_) }
+  proved require every at, pair in targets {
+    pair <= job.after.size
+      and job.after.carried(pair) is :dead
+      and every earlier in 0..at { targets[earlier] != pair }
+  }
+
+  claim never panics
+  claim succeeds and has_moved(old job, job, sources, targets, sources.size)
+
+  for at, from in sources {
+    invariant has_moved(old job, job, sources, targets, at)
+
+    job.move(from, targets[at])
+  }
+}
+
+// Whether the job has gone on from `start` by tagging the first `count` pairs.
+spec fn has_tagged(start: Job, job: Job, pairs: [Positive], count: Int) -> Bool {
+  0 <= count <= pairs.size
+    and job.follows(start, count)
+    and (every at in start.steps.size..job.steps.size {
+      job.steps[at] is :tag(pair) and pairs.has(pair)
+    })
+    and every pair: Positive {
+      job.after.carried(pair)
+        == if pairs[..count].has(pair) { :bad } else { start.after.carried(pair) }
+    }
+}
+
+fn tag_pairs(edit job: Job, pairs: [Positive]) {
+  proved require is_rising(pairs)
+  proved require every pair in pairs { pair <= job.after.size and job.after.carried(pair) is :dead }
+  claim never panics
+  claim has_tagged(old job, job, pairs, pairs.size)
+
+  for at, pair in pairs {
+    invariant has_tagged(old job, job, pairs, at)
+
+    job.tag(pair)
+  }
+}
+
 pub fn repair(edit job: Job, items: [Item]) {
+  spec cable = old job.after
+  spec start = (old job.steps).size
+  claim never panics
+  claim job.before == old job.before
+  claim succeeds == is_allowed(cable, items)
+  claim if fails Refusal(reason) { is_stopped_by(reason, cable, items) }
+  claim if succeeds { is_made(cable, job.after, items) }
+  claim if succeeds {
+    job.steps.size == start + step_count(cable, items)
+      and job.steps[..start] == old job.steps
+      and every at in start..job.steps.size { asks_for(job.steps[at], cable, items) }
+  }
+
   marked = with_damage(job.after, items)
 
   // Both labels are merged, so each of these is a whole group.
   groups = cables.compare(job.after, marked, was: :live, now: :bad)
   needed = count_pairs(groups)
   available = count_pairs(cables.compare(job.after, marked, was: :dead, now: :dead))
+  prove needed == move_count(cable, items)
+  prove available == spare_count(cable, items)
+  prove available == dead_count(marked)
   if needed > available { fail Refusal.too_few_spares(needed, available) }
 
-  spares = choose_spares(marked, groups)
-  for at, from in list_pairs(groups) { job.move(from, spares[at]) }
-  for pair in list_pairs(cables.compare(job.after, marked, was: :dead, now: :bad)) { job.tag(pair) }
+  move_lines(edit job, list_pairs(groups), choose_spares(marked, groups))
+
+  untagged = cables.compare(job.after, marked, was: :dead, now: :bad)
+  prove every pair in 1..=cable.size {
+    cables.goes(job.after, marked, :dead, :bad, pair) == needs_tag(cable, items, pair)
+  }
+
+  prove total_size(untagged)
+    == range_list(1, cable.size + 1).count(pair => needs_tag(cable, items, pair))
+  tag_pairs(edit job, list_pairs(untagged))
 }
