@@ -127,8 +127,6 @@ proof fn run_is_carried(label: [Run], at: Int) {
   claim every pair in passed + 1..=passed + label[at].size() {
     carried_by(label, pair).kind() == label[at].kind()
   }
-
-  later_runs_change_nothing(label, at + 1)
 }
 
 pub fn Cable.new(size: Positive, written: [Run]) -> Cable {
@@ -370,10 +368,6 @@ pub fn compare(before: Cable, after: Cable, was: Kind, now: Kind) -> List<Span> 
     decreases before.size - passed
     invariant passed >= 0 and in_before.is_past(passed, before) and in_after.is_past(passed, after)
     invariant are_in_order(spans) and every earlier in spans { earlier.last <= passed }
-    invariant every pair: Int {
-      covers(spans, pair) == (1 <= pair <= passed and goes(before, after, was, now, pair))
-    }
-
     invariant total_size(spans)
       == range_list(1, passed + 1).count(pair => goes(before, after, was, now, pair))
 

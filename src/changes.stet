@@ -408,6 +408,7 @@ pub fn plan(cable: Cable, changes: [Change]) -> Job {
 
   var job = Job(cable)
   for index, change in changes {
+    // So this job is the `earlier` one that the claims speak of.
     invariant leads_to(cable, changes[..index], job)
 
     make(edit job, change) catch refusal { fail RefusedChange { index, refusal } }

@@ -111,11 +111,6 @@ fn mark_lines(edit marked: Cable, cable: Cable, feeder: Text, numbers: Span) {
 
   var done = 0
   while done < numbers.size() {
-    invariant 0 <= done <= numbers.size() and marked.size == cable.size
-    invariant every number in numbers.first..numbers.first + done {
-      cable.has(FeederPair { feeder, number })
-    }
-
     invariant every pair: Int {
       is_done = cable.carried(pair) is :live(found)
         and found.feeder == feeder
@@ -159,9 +154,7 @@ fn with_damage(cable: Cable, items: [Item]) -> Cable {
   claim if succeeds { is_marked(result, cable, items) }
 
   var marked = cable
-  for at, item in items {
-    invariant is_marked(marked, cable, items[..at])
-
+  for item in items {
     match item {
       :pairs(pairs) => {
         if pairs.last > cable.size { fail Refusal.past_the_end(cable.size) }
@@ -188,13 +181,7 @@ fn push_pairs(edit pairs: List<Positive>, span: Span) {
   claim every at in start..pairs.size { pairs[at] == span.first + at - start }
   claim every pair: Positive { pairs.has(pair) == ((old pairs).has(pair) or span.has(pair)) }
 
-  for done in 0..span.size() {
-    invariant every pair: Positive {
-      pairs.has(pair) == ((old pairs).has(pair) or 0 <= pair - span.first < done)
-    }
-
-    pairs.push(span.first + done)
-  }
+  for done in 0..span.size() { pairs.push(span.first + done) }
 }
 
 spec fn is_rising(pairs: [Positive]) -> Bool {
@@ -210,7 +197,6 @@ fn list_pairs(spans: [Span]) -> List<Positive> {
 
   var pairs = List<Positive>()
   for at, span in spans {
-    invariant pairs.size == total_size(spans[..at]) and is_rising(pairs)
     invariant every pair: Positive { pairs.has(pair) == covers(spans[..at], pair) }
 
     push_pairs(edit pairs, span)
@@ -219,7 +205,8 @@ fn list_pairs(spans: [Span]) -> List<Positive> {
   pairs
 }
 
-// The spares that have been `chosen`, in order. Those that remain are the dead pairs of `rest`.
+// The spares that have been `chosen`, in order. Those that remain are the dead pairs of `rest`,
+// which began as `marked`. It's never printed, so a chosen pair is just marked bad there too.
 type Spares { chosen: List<Positive>, rest: Cable, marked: ProofOnly<Cable> }
   claim @are_from(@marked)
 
@@ -382,6 +369,7 @@ fn tag_pairs(edit job: Job, pairs: [Positive]) {
   }
 }
 
+// The moves are listed first, and leave dead every named pair that still needs its tag.
 pub fn repair(edit job: Job, items: [Item]) {
   spec cable = old job.after
   spec start = (old job.steps).size
