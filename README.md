@@ -5,7 +5,8 @@ label when a crew splices around damage. Build it with `stet build -o paircount`
 
 A label such as `12,101-150;DEAD,25;7,1-25` lists what the cable's pairs carry, in order: pairs 101
 to 150 of feeder 12, then 25 dead pairs, then pairs 1 to 25 of feeder 7. Put it in quotes, and give
-the cable's size, which its runs have to add up to.
+the cable's size, which its runs have to add up to. `BAD,3` is three damaged pairs, which carry
+nothing and aren't spares. DEAD and BAD are the only names that a feeder can't have.
 
 ## Finding a pair
     $ ./paircount find --size 100 '12,101-150;DEAD,25;7,1-25' 12,117
@@ -39,15 +40,51 @@ the cable's size, which its runs have to add up to.
 | `move 10-12 to 51` | What the cable's pairs 10 to 12 carry goes to its pairs 51 to 53. The old pairs go dead. |
 | `cut 10-12` | The cable's pairs 10 to 12 go dead. |
 | `connect 7,26-28 to 51` | Feeder 7's pairs 26 to 28 go onto the cable's pairs 51 to 53. |
+| `repair 10-12 40 7,3-4` | Pairs 10 to 12, pair 40 and whichever pairs carry feeder 7's pairs 3 and 4 become BAD. Their lines move to spares. |
+| `clear 10-12` | The cable's pairs 10 to 12 have been fixed, and go from BAD to DEAD. |
 
-Changes are made in order. One is refused if it would connect to a pair that's in use, move or cut a
-dead pair, bring in a feeder pair that the cable already has, or run past the cable's end. Then
-only the reason is printed.
+Changes are made in order. One is refused, and only the reason is printed, if it would:
+- move or connect onto a pair that's in use or BAD
+- move or cut a pair that's DEAD or BAD
+- bring in a feeder pair that the cable already has
+- repair a feeder pair that the cable doesn't carry, or more lines than there are spares
+- clear a pair that isn't BAD
+- run past the cable's end
+
+## Repairing
+    $ ./paircount splice --size 100 '12,101-150;DEAD,25;7,1-25' 'repair 12,110 51'
+    Old label: 12,101-150;DEAD,25;7,1-25
+    New label: 12,101-109;BAD,1;12,111-150;BAD,1;12,110-110;DEAD,23;7,1-25
+
+    Work list, in order:
+    1. Move 12,110
+         from pair 10: bundle 1 (White/Blue), wires Red/Slate
+         to   pair 52: bundle 3 (White/Green), wires White/Orange
+    2. Tag as damaged
+         at   pair 10: bundle 1 (White/Blue), wires Red/Slate
+    3. Tag as damaged
+         at   pair 51: bundle 3 (White/Green), wires White/Blue
+
+**`repair` trusts DEAD pairs.** It's the only change that puts a line on a pair that you didn't name,
+and it may take any DEAD one. So if an old label shows damage as DEAD, name those pairs too, as pair
+51 is named above. Name all of the damage in one repair, since it can't see what a later one names.
+
+A spare is a pair that's DEAD when the repair begins, that it doesn't name, and that it hasn't used.
+1. Named lines on neighboring pairs that continue one feeder's numbering form a group, and so does a
+   lone line. Groups are placed one at a time, lowest pair first.
+2. A group goes, in order, onto consecutive spares. It takes the place whose first pair is nearest to
+   its own first pair, and on a tie the lower.
+3. If it fits nowhere, its lines are placed singly in that way, lowest first, before the next group.
+
+The work list has the moves in that order, and then a tag for each named pair that wasn't BAD yet.
 
 ## Colors
 The standard 25-pair code is built in. For another, copy
 [src/standard-colors.txt](src/standard-colors.txt), change it and pass `--colors FILE`. Where a
 cable has more bundles than the table has bundle colors, each location names a super-bundle too.
+
+In a table, `#` makes a comment only at the start of a line. So a line `#FF8000` is skipped, which
+moves the later colors up, and `Blue # faded` is all one color's name.
 
 ## Exit codes
 0 is success. 1 means that the cable doesn't carry the feeder pair, or a change was refused. 2 is a
@@ -58,8 +95,8 @@ If the output's reader stops early, as `head` does, the tool ends quietly with 1
 These are proved for every cable, of the runs, places and steps that the program works out:
 - Runs are accepted exactly when they add up to the cable's size and repeat no live feeder pair.
   Both still hold after any splice.
-- Neighboring runs merge exactly when both are dead or they continue one feeder's numbering, and a
-  merge never changes what a pair carries.
+- Neighboring runs merge exactly when both are DEAD, both are BAD or they continue one feeder's
+  numbering, and a merge never changes what a pair carries.
 - Looking up a feeder pair gives the pair that carries it, and finds nothing only if none does.
 - A pair gets the super-bundle, bundle and wire colors that the table lists for its position. It has
   a super-bundle exactly when the cable has more bundles than the table has bundle colors. No two
@@ -69,18 +106,27 @@ These are proved for every cable, of the runs, places and steps that the program
   onto the pair that it's on. The first such change is the one that's blamed, for a reason that's
   true of the cable as the earlier changes left it. Working out a splice always ends, and can't crash
   unless memory runs out.
+- A repair is refused for lack of spares only if it has fewer than it has lines to move, however
+  they're scattered. The two numbers in that refusal are right.
 - An accepted splice makes every change, in order, as the table above says, and does nothing else. A
-  working line stays on its pair unless a change cuts or moves that pair, and a dead pair stays dead
-  unless a change puts a line on it.
-- The steps are those of each change in turn, as many as it has lines. None touches a pair that no
-  change names.
+  working line stays on its pair unless a change cuts, moves or repairs that pair. Only a repair puts
+  a line on a pair that the change doesn't name.
+- A BAD pair stays BAD, and no step touches it, until a change clears it.
+- A repair leaves every pair that it names BAD, and tags no other. It loses no line, moves only those
+  on the pairs that it names, and puts them only on spares.
+- The steps are those of each change in turn, one for each line that it cuts, connects or moves and
+  each pair that it tags or clears. None touches a pair that its change doesn't name, apart from a
+  repair's spares.
 - Following the steps in order leaves the cable as the new runs say. Each step finds its line where
-  it says, connects only to a dead pair, and never brings in a feeder pair that's already there.
+  it says, connects only to a DEAD pair, tags only a DEAD pair, and never brings in a feeder pair
+  that's already there.
 
 The proofs start after the text has been read, and stop before it's printed. These are only tested:
 - Reading labels, changes and color tables. That includes seeing that `07` and `7` are one feeder,
   and that `Red/Blue` and `red / blue` are one color, even with invisible characters in them. Nothing
   checks that two names, such as `Gray` and `Grey`, are really two colors.
+- Which spares a repair picks, and the order of the steps inside a repair or a clear. The search for
+  the nearest place is proved, but forming the groups and taking them in turn isn't.
 - The built-in colors.
 - That each command passes on the size, label, changes and table that you gave it.
 - Printing labels, locations and work lists, the wording of a refusal, and exit codes.
@@ -88,7 +134,7 @@ The proofs start after the text has been read, and stop before it's printed. The
 The tests run all three commands on generated cables of up to 4,200 pairs, with the built-in colors
 and with other tables, and compare them with a plain model. Their splices cross the edges of bundles
 and super-bundles. A model crew follows each printed work list, and picks out each pair by its
-printed colors.
+printed colors. Repairs are also compared with the model step by step, in small, crowded cables.
 
 Outside the working out of a splice, arithmetic and indexes that the compiler can't prove safe are
 checked at run time. So is what the proofs assume of a color table: 25 pairs, at least one bundle,
