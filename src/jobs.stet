@@ -89,7 +89,10 @@ pub Refusal is Shown {
       :in_use(pair, line) => "pair {pair} is in use by {line}"
       :already_carried(pair, line) => "{line} is already on pair {pair}"
       :not_carried(line) => "this cable doesn't carry feeder pair {line}"
-      :too_few_spares(needed, available) => "the repair needs {needed} {if needed == 1 { "spare" } else { "spares" }}, but has {available}"
+      :too_few_spares(needed, available) => {
+        noun = if needed == 1 { "spare" } else { "spares" }
+        "the repair needs {needed} {noun}, but has {available}"
+      }
     }
   }
 }
