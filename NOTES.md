@@ -1,7 +1,9 @@
 # Notes
 
 ## Open questions about the spec
-None.
+- What if a recount gives a line the name of another line in the cable, which keeps its own, as
+  `recount 12,1-5 as 7,1` does in `12,1-5;7,1-5`? The ticket doesn't list that as a refusal, but the
+  label would break rule 2. So it's refused, with exit 1 and "7,1 is already on pair 6".
 
 ## Rules that must always hold
 1. The runs in a label add up exactly to the cable's size.
@@ -18,6 +20,8 @@ None.
 8. No step puts a line on a damaged pair, and a damaged pair stays BAD until I clear it.
 9. A repair loses no line, and moves only the lines on the pairs that it names.
 10. A repair is never refused for lack of spares when there are enough.
+11. A recount leaves every line on its cable pair, and renames just those in the old range.
+12. A recount leaves DEAD and BAD pairs as they were.
 
 ## Other rules that a user would notice
 - A feeder's name is ASCII letters and digits, and can be anything but DEAD or BAD. It's written in
@@ -35,6 +39,10 @@ None.
 - A repair's items are checked in the order they're written, and before its spares are counted. The
   first at fault gives the reason. For a feeder range, that's its lowest pair that the cable lacks.
 - `DEAD,3` or `BAD,3` as a repair's item is bad wording, and so is a feeder pair in a `clear`.
+- A recount renames all of its lines at once, so its ranges may overlap, as in `recount 7,1-25 as 7,2`.
+  The cable may also already have a new number whose old one it doesn't carry, since that's skipped.
+- A recount's whole new range has to fit in a label, even if the pairs at its end are skipped.
+- A recount of a range to itself, in a cable that carries none of it, is refused as not carried.
 - A color table needs exactly 25 pair colors and at least one bundle color. No section may repeat a
   color, ignoring case, spaces of any kind and invisible characters. A super-bundle past the end of
   the table has a number but no color.
