@@ -1,5 +1,6 @@
 // A cable, and what each of its pairs carries. Only this module can make or change one, so its
 // claims hold for every label that the program prints.
+import ./recounts { FeederRange, Recount }
 import ./runs {
   Content, FeederPair, Kind, Positive, Run, Span, are_in_order, covers, may_merge, total_size,
 }
@@ -276,6 +277,79 @@ pub fn Cable.mark_bad(edit self, pairs: Span) {
   }
 
   @label = relabeled(@label, pairs.first, :bad(pairs.size()))
+}
+
+pub fn Cable.has_any_of(self, lines: FeederRange) -> Bool {
+  claim result == any pair: Int { @carried(pair) is :live(line) and lines.has(line) }
+
+  search(@label, lines.run()) is not none
+}
+
+// Whether a recount would put the line on this pair, which keeps its name, on another pair too.
+pub spec fn Cable.clashes_at(self, pair: Int, recount: Recount) -> Bool {
+  @carried(pair) is :live(line) and not recount.from.has(line) and any other: Int {
+    other != pair and recount.renamed(@carried(other)) == :live(line)
+  }
+}
+
+// Returns a line that keeps its name, if a recount would give that name to another too.
+pub fn Cable.find_clash(self, recount: Recount) -> FeederPair? {
+  proved require recount.from != recount.to
+  claim if result is some(line) {
+    any pair: Int { @carried(pair) == :live(line) and @clashes_at(pair, recount) }
+  }
+
+  claim if result is none {
+    every pair: Int { not @clashes_at(pair, recount) }
+  }
+
+  gained = recount.gained()
+  for run in @label {
+    kept = gained.part_in(run) else continue
+    rivals = recount.reversed().new_names(kept.numbers)
+    if search(@label, rivals.run()) is some(rival) {
+      number = kept.numbers.first + (rival.line.number - rivals.numbers.first)
+      return FeederPair { feeder: kept.feeder, number }
+    }
+  }
+
+  none
+}
+
+// Adds a run to the end of a label, with new names for the lines that a recount covers.
+fn append_recounted(edit label: List<Run>, take run: Run, recount: Recount) {
+  proved require total(label) + run.size() <= Int.max_value()
+  claim never panics
+  claim total(label) == total(old label) + run.size()
+  claim if is_merged(old label) { is_merged(label) }
+  claim every pair: Int {
+    carried_by(label, pair)
+      == if pair <= total(old label) {
+        carried_by(old label, pair)
+      } else {
+        recount.renamed(run.carried(pair - total(old label)))
+      }
+  }
+
+  FeederRange { feeder, numbers } = recount.from.part_in(run) else return append(edit label, run)
+
+  // The recount covers this run's pairs after its first `kept`, as far as the one at `end`.
+  kept = run.place_of(FeederPair { feeder, number: numbers.first }) - 1
+  end = kept + numbers.size()
+  if kept > 0 { append(edit label, run.part(0, kept)) }
+  append(edit label, recount.new_names(numbers).run())
+  if end < run.size() { append(edit label, run.part(end, run.size() - end)) }
+}
+
+// Renames the lines all at once and a run at a time, so the ranges may overlap, or be huge.
+pub fn Cable.recount(edit self, recount: Recount) {
+  proved require every pair: Int { not @clashes_at(pair, recount) }
+  claim @size == old @size
+  claim every pair: Int { @carried(pair) == recount.renamed((old self).carried(pair)) }
+
+  var rewritten = List<Run>()
+  for run in @label { append_recounted(edit rewritten, run, recount) }
+  @label = rewritten
 }
 
 pub spec fn Cable.has_room(self, first: Int, count: Int) -> Bool {

@@ -105,3 +105,42 @@ test "comparing two cables splits their pairs at the ends of either's runs" {
   expect compare(before, after, was: :dead, now: :dead) == [span(1, 1), span(3, 3), span(10, 10)]
   expect compare(before, after, was: :bad, now: :bad).is_empty()
 }
+
+fn range_of(feeder: Str, first: Positive, last: Positive) -> FeederRange {
+  FeederRange { feeder, numbers: span(first, last) }
+}
+
+test "a recount can split a run, reach over several and let them merge" {
+  var cable = cable_of(12, "7,1-5;8,1-2;DEAD,1;BAD,1;7,7-9")
+  (from, to, label) = each(
+    (range_of("7", 2, 3), range_of("9", 1, 2), "7,1-1;9,1-2;7,4-5;8,1-2;DEAD,1;BAD,1;7,7-9"),
+    (range_of("7", 5, 7), range_of("9", 1, 3), "7,1-4;9,1-1;8,1-2;DEAD,1;BAD,1;9,3-3;7,8-9"),
+    (range_of("8", 1, 2), range_of("7", 10, 11), "7,1-5;7,10-11;DEAD,1;BAD,1;7,7-9"),
+    (range_of("7", 1, 9), range_of("7", 2, 10), "7,2-6;8,1-2;DEAD,1;BAD,1;7,8-10"),
+    (range_of("8", 1, 1), range_of("7", 6, 6), "7,1-6;8,2-2;DEAD,1;BAD,1;7,7-9"),
+  )
+
+  expect cable.find_clash(Recount { from, to }) is none
+  cable.recount(Recount { from, to })
+  expect labels.format(cable.label) == label
+}
+
+test "a new name clashes only if one line keeps it and another is given it" {
+  cable = cable_of(8, "7,1-3;7,5-6;8,4-5;DEAD,1")
+  expect cable.find_clash(Recount { from: range_of("8", 4, 5), to: range_of("7", 4, 5) })
+    == line_of("7", 5)
+  expect cable.find_clash(Recount { from: range_of("7", 1, 3), to: range_of("7", 3, 5) })
+    == line_of("7", 5)
+  expect cable.find_clash(Recount { from: range_of("7", 3, 6), to: range_of("7", 2, 5) })
+    == line_of("7", 2)
+
+  // The cable has 7,1-3 and 7,6, but not the pairs of feeder 8 that would get those names.
+  expect cable.find_clash(Recount { from: range_of("8", 2, 4), to: range_of("7", 2, 4) }) is none
+  expect cable.find_clash(Recount { from: range_of("8", 5, 7), to: range_of("7", 4, 6) }) is none
+}
+
+test "a cable has some of a range if it has even one of its pairs" {
+  cable = cable_of(4, "7,3-4;DEAD,1;BAD,1")
+  expect cable.has_any_of(each(range_of("7", 1, 3), range_of("7", 4, largest)))
+  expect not cable.has_any_of(each(range_of("7", 1, 2), range_of("7", 5, 9), range_of("8", 3, 4)))
+}
