@@ -292,11 +292,11 @@ pub spec fn Cable.clashes_at(self, pair: Int, recount: Recount) -> Bool {
   }
 }
 
-// Returns a line that keeps its name, if a recount would give that name to another too.
-pub fn Cable.find_clash(self, recount: Recount) -> FeederPair? {
+// Returns a pair and its line, if the line keeps its name and a recount gives that to another too.
+pub fn Cable.find_clash(self, recount: Recount) -> (Positive, FeederPair)? {
   proved require recount.from != recount.to
-  claim if result is some(line) {
-    any pair: Int { @carried(pair) == :live(line) and @clashes_at(pair, recount) }
+  claim if result is some((pair, line)) {
+    @carried(pair) == :live(line) and @clashes_at(pair, recount)
   }
 
   claim if result is none {
@@ -309,7 +309,8 @@ pub fn Cable.find_clash(self, recount: Recount) -> FeederPair? {
     rivals = recount.reversed().new_names(kept.numbers)
     if search(@label, rivals.run()) is some(rival) {
       number = kept.numbers.first + (rival.line.number - rivals.numbers.first)
-      return FeederPair { feeder: kept.feeder, number }
+      line = FeederPair { feeder: kept.feeder, number }
+      return (@find(line) else panic("this run carries it"), line)
     }
   }
 

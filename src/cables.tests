@@ -128,11 +128,11 @@ test "a recount can split a run, reach over several and let them merge" {
 test "a new name clashes only if one line keeps it and another is given it" {
   cable = cable_of(8, "7,1-3;7,5-6;8,4-5;DEAD,1")
   expect cable.find_clash(Recount { from: range_of("8", 4, 5), to: range_of("7", 4, 5) })
-    == line_of("7", 5)
+    == (4, line_of("7", 5))
   expect cable.find_clash(Recount { from: range_of("7", 1, 3), to: range_of("7", 3, 5) })
-    == line_of("7", 5)
+    == (4, line_of("7", 5))
   expect cable.find_clash(Recount { from: range_of("7", 3, 6), to: range_of("7", 2, 5) })
-    == line_of("7", 2)
+    == (2, line_of("7", 2))
 
   // The cable has 7,1-3 and 7,6, but not the pairs of feeder 8 that would get those names.
   expect cable.find_clash(Recount { from: range_of("8", 2, 4), to: range_of("7", 2, 4) }) is none

@@ -2,6 +2,7 @@
 import ./cables { Cable }
 import ./jobs { Job, Refusal, Step }
 import ./labels
+import ./recounts { FeederRange, Recount }
 import ./repairs { Item }
 import ./runs { Content, FeederPair, Positive, Run, Span }
 
@@ -12,10 +13,12 @@ pub type Change =
   | move(from: Span, to: Positive)
   | repair(items: List<Item>)
   | clear(pairs: Span)
+  | recount(Recount)
 
 pub table Mistake | advice: Str {
-  not_a_change    | "expected 'repair 9 7,3', 'clear 9', 'move 10-12 to 51', 'cut 10-12' or 'connect 7,26-28 to 51'"
+  not_a_change    | "expected 'repair 9 7,3', 'clear 9', 'recount 12,1-50 as 14,1', 'move 10-12 to 51', 'cut 10-12' or 'connect 7,26-28 to 51'"
   uneven          | "the two ranges aren't the same length"
+  ends_too_high   | "the new range would end at a number that's too large"
 }
 
 // Reads where `count` lines go, as in "51" or "51-53", and returns the first pair.
@@ -39,6 +42,18 @@ fn parse_item(text: Str) -> Item {
   :lines(feeder, numbers)
 }
 
+// Reads a recount's two sides, as in "12,101-150" and "14,1" or "14,1-50".
+fn parse_recount(old_text: Str, new_text: Str) -> Recount {
+  (feeder, numbers) = parse_lines(old_text)
+  (new_feeder, written) = parse_lines(new_text)
+  if new_text.has('-') and written.size() != numbers.size() { fail Mistake.uneven }
+  last = written.first.checked_add(numbers.size() - 1) else fail Mistake.ends_too_high
+  Recount {
+    from: FeederRange { feeder, numbers },
+    to: FeederRange { feeder: new_feeder, numbers: Span { first: written.first, last } },
+  }
+}
+
 pub fn parse(text: Str) -> Change {
   lower = text.lower_ascii()
   words = lower.words().list()
@@ -54,6 +69,7 @@ pub fn parse(text: Str) -> Change {
     }
     ["repair", _, ..] => :repair(words[1..].map(word => parse_item(word)))
     ["clear", pairs] => :clear(labels.parse_span(pairs))
+    ["recount", old_text, "as", new_text] => :recount(parse_recount(old_text, new_text))
     else => fail Mistake.not_a_change
   }
 }
@@ -239,12 +255,17 @@ spec fn Change.brings_in(self, line: FeederPair) -> Bool {
   self is :connect(feeder, numbers, _) and Run.live(feeder, numbers).has(line)
 }
 
+spec fn Change.renamed(self, content: Content) -> Content {
+  if self is :recount(recount) { recount.renamed(content) } else { content }
+}
+
 spec fn Change.highest_pair(self) -> Int {
   match self {
     :cut(pairs) | :clear(pairs) => pairs.last
     :connect(_, numbers, to) => to + numbers.last - numbers.first
     :move(from, to) => max(from.last, to + from.last - from.first)
     :repair(_) => 0  // A repair's items have their own rules.
+    :recount(_) => 0
   }
 }
 
@@ -257,6 +278,7 @@ spec fn Change.is_made(self, before: Cable, after: Cable) -> Bool {
       :connect(feeder, numbers, to) if @lays_on(pair) =>
         Run.live(feeder, numbers).carried(pair - to + 1)
       :move(from, to) if @lays_on(pair) => before.carried(from.first + pair - to)
+      :recount(recount) => recount.renamed(before.carried(pair))
       else => if @lifts(pair) or @clears(pair) { :dead } else { before.carried(pair) }
     }
   }
@@ -265,6 +287,7 @@ spec fn Change.is_made(self, before: Cable, after: Cable) -> Bool {
 // Whether a change has to be accepted.
 spec fn Change.is_allowed(self, cable: Cable) -> Bool {
   if self is :repair(items) { return repairs.is_allowed(cable, items) }
+  if self is :recount(recount) { return jobs.allows_recount(cable, recount) }
   if self is :move(from, to) and to == from.first { return false }
 
   @highest_pair() <= cable.size and every pair: Int {
@@ -280,6 +303,7 @@ spec fn Change.is_allowed(self, cable: Cable) -> Bool {
 // Whether the reason is true of the cable, and is about a pair or a line that this change names.
 spec fn Change.is_stopped_by(self, reason: Refusal, cable: Cable) -> Bool {
   if self is :repair(items) { return repairs.is_stopped_by(reason, cable, items) }
+  if self is :recount(recount) { return reason.stops_recount(cable, recount) }
 
   match reason {
     :past_the_end(size) => size == cable.size and @highest_pair() > size
@@ -288,7 +312,7 @@ spec fn Change.is_stopped_by(self, reason: Refusal, cable: Cable) -> Bool {
     :not_bad(pair) => @clears(pair) and pair <= cable.size and cable.carried(pair) is not :bad
     :in_use(pair, line) => @lays_on(pair) and cable.carried(pair) == :live(line)
     :already_carried(pair, line) => @brings_in(line) and cable.carried(pair) == :live(line)
-    :not_carried(_) | :too_few_spares(..) => false
+    :not_carried(_) | :too_few_spares(..) | :none_carried(_) | :same_range => false
   }
 }
 
@@ -301,6 +325,7 @@ spec fn Change.asks_for(self, step: Step, cable: Cable) -> Bool {
       @lifts(source) and target - to == source - from.first
     (:repair(items), _) => repairs.asks_for(step, cable, items)
     (:clear(_), :untag(at)) => @clears(at)
+    (:recount(asked), :recount(listed)) => listed == asked
     else => false
   }
 }
@@ -309,6 +334,7 @@ spec fn Change.step_count(self, cable: Cable) -> Int {
   match self {
     :cut(span) | :connect(_, span, _) | :move(span, _) | :clear(span) => span.last - span.first + 1
     :repair(items) => repairs.step_count(cable, items)
+    :recount(_) => 1
   }
 }
 
@@ -331,6 +357,7 @@ fn make(edit job: Job, change: Change) {
     :move(from, to) => move(edit job, from, to)
     :repair(items) => repairs.repair(edit job, items)
     :clear(pairs) => clear(edit job, pairs)
+    :recount(recount) => job.recount(recount)
   }
 }
 
@@ -344,6 +371,24 @@ spec fn leads_to(cable: Cable, changes: [Change], job: Job) -> Bool {
       and change.is_made(earlier.after, job.after)
       and change.adds_steps(earlier, job)
   }
+}
+
+// What a line is called once these changes' recounts have been made.
+spec fn name_after(changes: [Change], content: Content) -> Content {
+  claim result.kind() == content.kind()
+
+  change = changes.last() else return content
+  change.renamed(name_after(changes[..changes.size - 1], content))
+}
+
+// Whether a change says to cut, move or repair a pair that began with this line. A repair knows the
+// line by the name that it has by then.
+spec fn disturbs(changes: [Change], pair: Int, content: Content) -> Bool {
+  change = changes.last() else return false
+  earlier = changes[..changes.size - 1]
+  disturbs(earlier, pair, content)
+    or change.lifts(pair)
+    or change.reports_damage(pair, name_after(earlier, content))
 }
 
 // `index` is the change's place in the list, from 0.
@@ -395,13 +440,13 @@ pub fn plan(cable: Cable, changes: [Change]) -> Job {
   }
 
   // A working line stays on its pair, and no step touches it, unless a change says to cut, move or
-  // repair that pair.
+  // repair that pair. Only a recount changes its name.
   claim if succeeds {
     every pair: Int {
       had = cable.carried(pair)
-      is_named = changes.any(change => change.lifts(pair) or change.reports_damage(pair, had))
-      if had is :live(_) and not is_named {
-        result.after.carried(pair) == had and every step in result.steps { not step.touches(pair) }
+      if had is :live(_) and not disturbs(changes, pair, had) {
+        result.after.carried(pair) == name_after(changes, had)
+          and every step in result.steps { not step.touches(pair) }
       }
     }
   }

@@ -103,3 +103,33 @@ test "DEAD and BAD can't be connected, whatever follows" (first: u64, last: u64?
   word = each("DEAD", "dead", "BAD", "bad")
   expect parse("connect {word},{numbers} to 1") fails Mistake.not_a_change
 }
+
+test "a recount's new range is as long as its old one, and may give just its first pair" {
+  expect parse(" Recount 012,101-150  AS pg4,{each("1", "1-50")}") == :recount(Recount {
+    from: FeederRange { feeder: "12", numbers: span(101, 150) },
+    to: FeederRange { feeder: "PG4", numbers: span(1, 50) },
+  })
+
+  expect parse("recount {each("7,1-2 as 8,1-1", "7,1 as 8,1-2")}") fails Mistake.uneven
+}
+
+test "both sides of a recount have to be a feeder's pairs" {
+  sides = each("7,1", "7,1 to 8,1", "1 as 8,1", "7,1 as 2", "dead,1 as 8,1", "7,1 as BAD,1")
+  expect parse("recount {sides}") fails Mistake.not_a_change
+}
+
+test "a recount's new range can end at the largest number, and no higher" {
+  largest = Int.max_value()
+  expect spliced([parse("recount 8,1-2 as 8,{largest - 1}")])
+    == "7,1-4;8,{largest - 1}-{largest};DEAD,4"
+  expect spliced([parse("recount 7,1-{largest - 1} as 7,2"), parse("recount 7,2-{largest} as 7,1")])
+    == spliced([])
+  expect parse("recount 8,1-3 as 8,{largest - 1}") fails Mistake.ends_too_high
+}
+
+test "two ranges can swap names by way of a third" {
+  (park, cross, finish) =
+    (parse("recount 7,1-2 as X,1"), parse("recount 8,1-2 as 7,1"), parse("recount X,1-2 as 8,1"))
+  expect spliced([park, cross, finish]) == "8,1-2;7,3-4;7,1-2;DEAD,4"
+  expect spliced([cross]) fails RefusedChange { index: 0, refusal: :already_carried(1, _) }
+}

@@ -1,6 +1,8 @@
 // A splicing job: its work list, and the cable that the list leaves. The cable only changes along
 // with a step in the list, so the two can't disagree.
 import ./cables { Cable }
+import ./labels
+import ./recounts { FeederRange, Recount }
 import ./runs { Content, FeederPair, Positive }
 
 pub type Step =
@@ -9,11 +11,13 @@ pub type Step =
   | move(line: FeederPair, from: Positive, to: Positive)
   | tag(at: Positive)
   | untag(at: Positive)
+  | recount(Recount)
 
 pub spec fn Step.touches(self, pair: Int) -> Bool {
   match self {
     :cut(_, only) | :connect(_, only) | :tag(only) | :untag(only) => pair == only
     :move(_, from, to) => pair == from or pair == to
+    :recount(_) => false  // Only the label changes.
   }
 }
 
@@ -32,11 +36,13 @@ pub spec fn carried_after(cable: Cable, steps: [Step], pair: Int) -> Content {
     } else {
       had
     }
+    :recount(recount) => recount.renamed(had)
   }
 }
 
 // At each step, the crew finds the line where the step says it is, and connects to a dead pair,
-// never a bad one. No step brings in a line that the cable already has, or tags a live pair.
+// never a bad one. No step brings in a line that the cable already has, tags a live pair, or
+// gives two lines one name.
 pub spec fn is_safe(cable: Cable, steps: [Step]) -> Bool {
   step = steps.last() else return true
   done = steps[..steps.size - 1]
@@ -50,6 +56,10 @@ pub spec fn is_safe(cable: Cable, steps: [Step]) -> Bool {
       and carried_after(cable, done, to) is :dead
     :tag(at) => at <= cable.size and carried_after(cable, done, at) is :dead
     :untag(at) => carried_after(cable, done, at) is :bad
+    :recount(_) => every a: Int, b: Int {
+      now = carried_after(cable, steps, a)
+      if now is :live(_) and now == carried_after(cable, steps, b) { a == b }
+    }
   }
 }
 
@@ -78,6 +88,8 @@ pub type Refusal =
   | already_carried(pair: Positive, line: FeederPair)
   | not_carried(line: FeederPair)
   | too_few_spares(needed: Int, available: Int)
+  | none_carried(lines: FeederRange)
+  | same_range
 
 pub Refusal is Shown {
   fn text(self) -> Text {
@@ -93,6 +105,8 @@ pub Refusal is Shown {
         noun = if needed == 1 { "spare" } else { "spares" }
         "the repair needs {needed} {noun}, but has {available}"
       }
+      :none_carried(lines) => "this cable doesn't carry any of {labels.format_range(lines)}"
+      :same_range => "the old and new ranges are the same"
     }
   }
 }
@@ -202,4 +216,43 @@ pub fn Job.untag(edit self, at: Positive) {
   if @after.content_of(at) is not :bad { fail Refusal.not_bad(at) }
   @after.set(at, :dead)
   @steps.push(:untag(at))
+}
+
+// A recount has to rename some line, and mustn't leave two with one name.
+pub spec fn allows_recount(cable: Cable, recount: Recount) -> Bool {
+  (any pair: Int { recount.renamed(cable.carried(pair)) != cable.carried(pair) })
+    and every a: Int, b: Int {
+      now = recount.renamed(cable.carried(a))
+      if now is :live(_) and now == recount.renamed(cable.carried(b)) { a == b }
+    }
+}
+
+// Whether this reason is true of the cable and the recount.
+pub spec fn Refusal.stops_recount(self, cable: Cable, recount: Recount) -> Bool {
+  match self {
+    :none_carried(lines) => lines == recount.from and every pair: Int {
+      if cable.carried(pair) is :live(line) { not lines.has(line) }
+    }
+    :same_range => recount.from == recount.to
+    :already_carried(pair, line) =>
+      cable.carried(pair) == :live(line) and cable.clashes_at(pair, recount)
+    else => false
+  }
+}
+
+pub fn Job.recount(edit self, recount: Recount) {
+  claim @before == old @before
+  claim succeeds == allows_recount(old @after, recount)
+  claim if fails Refusal(reason) { reason.stops_recount(old @after, recount) }
+  claim if succeeds {
+    every pair: Int {
+      @after.carried(pair) == recount.renamed((old @after).carried(pair))
+    }
+  }
+
+  if not @after.has_any_of(recount.from) { fail Refusal.none_carried(recount.from) }
+  if recount.from == recount.to { fail Refusal.same_range }
+  if @after.find_clash(recount) is some((pair, line)) { fail Refusal.already_carried(pair, line) }
+  @after.recount(recount)
+  @steps.push(:recount(recount))
 }

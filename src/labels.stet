@@ -1,5 +1,6 @@
 // Reads and writes count labels, such as 12,101-150;DEAD,25;7,1-25. This is only their spelling.
 // Whether a label suits a cable is decided in cables.stet.
+import ./recounts { FeederRange }
 import ./runs { FeederPair, Positive, Run, Span }
 
 pub const dead_word = "DEAD"
@@ -93,5 +94,7 @@ fn format_run(run: Run) -> Text {
     :live(feeder, numbers) => "{feeder},{numbers.first}-{numbers.last}"
   }
 }
+
+pub fn format_range(lines: FeederRange) -> Text { format_run(lines.run()) }
 
 pub fn format(label: [Run]) -> Text { label.map(run => format_run(run)).join(";") }

@@ -25,7 +25,7 @@ type Command =
   | find(label: Text, feeder_pair: Text)  // say where a feeder pair, such as 12,117, is
   | show(label: Text)                     // list every pair's colors and what it carries
   // write the new label and work list for 'move 10-12 to 51', 'cut 9', 'connect 7,26-28 to 60',
-  // 'repair 10-12 40 7,3-4' or 'clear 10-12'
+  // 'repair 10-12 40 7,3-4', 'clear 10-12' or 'recount 12,101-150 as 14,1-50'
   | splice(label: Text, change: ChangeTexts)
 
 type ChangeTexts = List<Text> where it.size > 0

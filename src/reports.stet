@@ -4,6 +4,7 @@ import ./cables { Cable }
 import ./colors { ColorTable, pairs_per_bundle }
 import ./jobs { Job }
 import ./labels
+import ./recounts { Recount }
 import ./runs { Positive }
 
 pub fn location(cable: Cable, color_table: ColorTable, pair: Positive) -> Text {
@@ -59,6 +60,8 @@ pub fn list_work<E>(job: Job, color_table: ColorTable, print: fn(Str) fails E) {
         print("{index + 1}. Remove the damage tag")
         print("     at   {location(job.before, color_table, at)}")
       }
+      :recount(Recount { from, to }) =>
+        print("{index + 1}. Recount {labels.format_range(from)} as {labels.format_range(to)}")
     }
   }
 }
