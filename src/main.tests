@@ -596,6 +596,7 @@ type Request =
   | move(first: Int, count: Int, to: Int)
   | repair(reported: List<Report>)
   | clear(first: Int, count: Int)
+  | recount(first: Line, count: Int, to: Line)
 
 // Damage to a feeder's pairs, or to the cable's own if it has no feeder.
 type Report { feeder: Int?, first: Int, count: Int }
@@ -612,6 +613,8 @@ fn Request.written(self) -> Text {
     :move(first, count, to) => "'move {first}-{first + count - 1} to {to}'"
     :repair(reported) => "'repair {reported.map(damage => damage.written()).join(" ")}'"
     :clear(first, count) => "'clear {first}-{first + count - 1}'"
+    :recount(Line { feeder, number }, count, to) =>
+      "'recount {feeder},{number}-{number + count - 1} as {to.feeder},{to.number}'"
   }
 }
 
@@ -692,6 +695,19 @@ fn model_repair(start: Pairs, reported: [Report]) -> Repaired? {
   Repaired { pairs, visited: visited + named.filter(at => start[at] is not :bad) }
 }
 
+// Looks up each old name in turn, and then checks the whole cable for a repeat.
+fn model_recount(start: Pairs, first: Line, count: Int, to: Line) -> Pairs? {
+  var pairs = start
+  for offset in 0..count {
+    at = start.find(:live(Line { ..first, number: first.number + offset })) else continue
+    pairs[at] = :live(Line { ..to, number: to.number + offset })
+  }
+
+  lines = pairs.filter(pair => pair is :live(_))
+  if pairs == start or Set.of(lines).size < lines.size { return none }
+  pairs
+}
+
 // Returns none if the request has to be refused.
 fn model_splice(take pairs: Pairs, request: Request) -> Pairs? {
   match request {
@@ -716,6 +732,7 @@ fn model_splice(take pairs: Pairs, request: Request) -> Pairs? {
 
       pairs
     }
+    :recount(first, count, to) => model_recount(pairs, first, count, to)
   }
 }
 
@@ -820,6 +837,13 @@ fn read_line(text: Str) -> Line {
   Line { feeder: numbers[0], number: numbers[1] }
 }
 
+// Reads "12,101-150" as its first line and how many there are.
+fn read_range(text: Str) -> (Line, Int) {
+  (start, some(last)) = text.cut('-') else panic("not a range: {text}")
+  first = read_line(start)
+  (first, number_in(last) - first.number + 1)
+}
+
 // Reads the number and the color in "bundle 3 (White/Green)".
 fn read_wrap(text: Str, kind: Str) -> (Int, Text) {
   (number, some(color)) = text.trim_prefix("{kind} ").cut_text(" (") else panic("no color: {text}")
@@ -859,6 +883,12 @@ fn follow(take pairs: Pairs, opened: OpenCable, work: [Str]) -> Pairs {
       }
       [_, "Tag", "as", "damaged"] => (found, in_hand) = (:dead, :bad)
       [_, "Remove", "the", "damage", "tag"] => (found, in_hand) = (:bad, :dead)
+      [_, "Recount", old_range, "as", new_range] => {
+        (first, count) = read_range(old_range)
+        (to, new_count) = read_range(new_range)
+        expect new_count == count
+        pairs = model_recount(pairs, first, count, to) else panic("can't be followed: {text}")
+      }
       words => (found, in_hand) = (:dead, :live(read_line(words[2])))
     }
   }
@@ -888,6 +918,7 @@ fn check_splices(scheme: Scheme, start: Pairs, requests: [Request]) {
   }
 }
 
+// The changes that send a crew to some pairs. A recount doesn't, and is drawn by its own test.
 type Kind = cut | connect | move | repair | clear
 type Small = Int where 1 <= it <= 8
 type Feeder = Int where 1 <= it <= 2
@@ -994,6 +1025,7 @@ test "the drawn requests include accepted ones of every kind that cross a super-
           :move(..) => :move
           :repair(_) => :repair
           :clear(..) => :clear
+          :recount(..) => panic("no recount is drawn here")
         })
       }
 
@@ -1051,6 +1083,28 @@ test "a repair picks the model's spares, and lists its steps in the model's orde
       expect locations.map(location => pick_out(opened, location) - 1) == expected.visited
     }
   })
+}
+
+test "recounts of scattered lines match the model, among changes of every other kind" (seed: u32)
+    with scenarios {
+  var rng = random.new(seed)
+  start = draw_crowded_cable(edit rng)
+  requests: List<Request> = List.filled_by(30, _ => {
+    line = Line { feeder: rng.between(1, 3), number: rng.between(1, 12) }
+    match rng.below(6) {
+      0..=2 => {
+        to = Line { feeder: rng.between(1, 3), number: rng.between(1, 12) }
+        :recount(line, rng.between(1, 20), to)
+      }
+      3 => :repair([Report { feeder: line.feeder, first: line.number, count: 1 }])
+      else => {
+        kind = Kind.all[rng.below(Kind.all.size)]
+        kind.request(line.feeder, line.number, rng.between(1, 2), rng.between(1, start.size))
+      }
+    }
+  })
+
+  with_tool(() => check_splices(:standard, start, requests))
 }
 
 test "a crew that goes by colors can move every line of a cable along by one" with scenarios {

@@ -26,3 +26,13 @@ label=$(awk 'BEGIN { for (n = 1; n <= 1400; n++) printf ";DEAD,1;2,%d-%d", n, n 
 repaired=$(awk 'BEGIN { for (n = 1; n <= 1400; n++) printf ";1,%d-%d;2,%d-%d", n, n, n, n }')
 "$PROGRAM" splice --size 4200 "1,1-1400$label" 'repair 1-1400' > out
 test "$(sed -n 2p out)" = "New label: BAD,1400$repaired"
+
+# A recount takes a run at a time, however many pairs it has.
+largest=9223372036854775807
+"$PROGRAM" splice --size $largest "1,1-$largest" "recount 1,2-$largest as 2,1" > out
+test "$(sed -n 2p out)" = "New label: 1,1-1;2,1-9223372036854775806"
+
+# Every line of feeder 2 is in the new range, and has to be checked for a clash.
+label=$(awk 'BEGIN { for (n = 1; n < 4200; n += 2) printf ";1,%d-%d;2,%d-%d", n, n, n + 1, n + 1 }')
+"$PROGRAM" splice --size 4200 "${label#;}" 'recount 1,1-4200 as 2,1' > out
+test "$(sed -n 2p out)" = 'New label: 2,1-4200'
