@@ -325,7 +325,7 @@ spec fn Change.asks_for(self, step: Step, cable: Cable) -> Bool {
       @lifts(source) and target - to == source - from.first
     (:repair(items), _) => repairs.asks_for(step, cable, items)
     (:clear(_), :untag(at)) => @clears(at)
-    (:recount(asked), :recount(listed)) => listed == asked
+    (:recount(asked), :recount(listed)) => listed.value == asked
     else => false
   }
 }

@@ -11,7 +11,7 @@ pub type Step =
   | move(line: FeederPair, from: Positive, to: Positive)
   | tag(at: Positive)
   | untag(at: Positive)
-  | recount(Recount)
+  | recount(Frozen<Recount>)  // Held in place, it would make every step of a long list larger.
 
 pub spec fn Step.touches(self, pair: Int) -> Bool {
   match self {
@@ -254,5 +254,5 @@ pub fn Job.recount(edit self, recount: Recount) {
   if recount.from == recount.to { fail Refusal.same_range }
   if @after.find_clash(recount) is some((pair, line)) { fail Refusal.already_carried(pair, line) }
   @after.recount(recount)
-  @steps.push(:recount(recount))
+  @steps.push(:recount(Frozen.of(recount)))
 }
