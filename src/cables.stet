@@ -287,7 +287,7 @@ pub fn Cable.has_any_of(self, lines: FeederRange) -> Bool {
 
 // Whether a recount would put the line on this pair, which keeps its name, on another pair too.
 pub spec fn Cable.clashes_at(self, pair: Int, recount: Recount) -> Bool {
-  @carried(pair) is :live(line) and not recount.from.has(line) and any other: Int {
+  @carried(pair) is :live(line) and not recount.from.has(line) and any other in 1..=@size {
     other != pair and recount.renamed(@carried(other)) == :live(line)
   }
 }
@@ -295,6 +295,7 @@ pub spec fn Cable.clashes_at(self, pair: Int, recount: Recount) -> Bool {
 // Returns a pair and its line, if the line keeps its name and a recount gives that to another too.
 pub fn Cable.find_clash(self, recount: Recount) -> (Positive, FeederPair)? {
   proved require recount.from != recount.to
+  claim never panics
   claim if result is some((pair, line)) {
     @carried(pair) == :live(line) and @clashes_at(pair, recount)
   }
@@ -304,12 +305,24 @@ pub fn Cable.find_clash(self, recount: Recount) -> (Positive, FeederPair)? {
   }
 
   gained = recount.gained()
-  for run in @label {
+  for at, run in @label {
+    invariant every pair: Int {
+      if pair <= total(@label[..at]) { not @clashes_at(pair, recount) }
+    }
+
+    proof later_runs_change_nothing(@label, at + 1)
+    spec passed = total(@label[..at])
+    prove every pair in passed + 1..=passed + run.size() {
+      @carried(pair) == run.carried(pair - passed)
+    }
+
     kept = gained.part_in(run) else continue
     rivals = recount.reversed().new_names(kept.numbers)
     if search(@label, rivals.run()) is some(rival) {
       number = kept.numbers.first + (rival.line.number - rivals.numbers.first)
       line = FeederPair { feeder: kept.feeder, number }
+      prove @carried(passed + run.place_of(line)) == :live(line)
+      prove recount.renamed(@carried(rival.pair)) == :live(line)
       return (@find(line) else panic("this run carries it"), line)
     }
   }
@@ -349,7 +362,15 @@ pub fn Cable.recount(edit self, recount: Recount) {
   claim every pair: Int { @carried(pair) == recount.renamed((old self).carried(pair)) }
 
   var rewritten = List<Run>()
-  for run in @label { append_recounted(edit rewritten, run, recount) }
+  for at, run in @label {
+    invariant total(rewritten) == total(@label[..at]) and is_merged(rewritten)
+    invariant every pair: Int {
+      carried_by(rewritten, pair) == recount.renamed(carried_by(@label[..at], pair))
+    }
+
+    append_recounted(edit rewritten, run, recount)
+  }
+
   @label = rewritten
 }
 

@@ -455,6 +455,13 @@ pub fn plan(cable: Cable, changes: [Change]) -> Job {
   for index, change in changes {
     // So this job is the `earlier` one that the claims speak of.
     invariant leads_to(cable, changes[..index], job)
+    invariant every pair: Int {
+      had = cable.carried(pair)
+      if had is :live(_) and not disturbs(changes[..index], pair, had) {
+        job.after.carried(pair) == name_after(changes[..index], had)
+          and every step in job.steps { not step.touches(pair) }
+      }
+    }
 
     make(edit job, change) catch refusal { fail RefusedChange { index, refusal } }
   }

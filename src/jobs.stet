@@ -250,6 +250,17 @@ pub fn Job.recount(edit self, recount: Recount) {
     }
   }
 
+  // Rules 11 and 12 of NOTES.md, without relying on `renamed`. No pair gains or loses a line or
+  // damage, and only a line in the old range gets another name, which is in the new range.
+  claim every pair: Int {
+    (had, now) = ((old @after).carried(pair), @after.carried(pair))
+    if succeeds and had is :live(line) and recount.from.has(line) {
+      now is :live(renamed) and recount.to.has(renamed) and renamed != line
+    } else {
+      now == had
+    }
+  }
+
   if not @after.has_any_of(recount.from) { fail Refusal.none_carried(recount.from) }
   if recount.from == recount.to { fail Refusal.same_range }
   if @after.find_clash(recount) is some((pair, line)) { fail Refusal.already_carried(pair, line) }
