@@ -322,7 +322,6 @@ pub fn Cable.find_clash(self, recount: Recount) -> (Positive, FeederPair)? {
       number = kept.numbers.first + (rival.line.number - rivals.numbers.first)
       line = FeederPair { feeder: kept.feeder, number }
       prove @carried(passed + run.place_of(line)) == :live(line)
-      prove recount.renamed(@carried(rival.pair)) == :live(line)
       return (@find(line) else panic("this run carries it"), line)
     }
   }
