@@ -1,7 +1,8 @@
 # paircount
 
 Decodes the count label on a telephone cable into wire colors and feeder pairs, and rewrites the
-label when a crew splices around damage. Build it with `stet build -o paircount`.
+label when a crew splices around damage or a count is thrown to another feeder. Build it with
+`stet build -o paircount`.
 
 A label such as `12,101-150;DEAD,25;7,1-25` lists what the cable's pairs carry, in order: pairs 101
 to 150 of feeder 12, then 25 dead pairs, then pairs 1 to 25 of feeder 7. Put it in quotes, and give
@@ -42,6 +43,7 @@ nothing and aren't spares. DEAD and BAD are the only names that a feeder can't h
 | `connect 7,26-28 to 51` | Feeder 7's pairs 26 to 28 go onto the cable's pairs 51 to 53. |
 | `repair 10-12 40 7,3-4` | Pairs 10 to 12, pair 40 and whichever pairs carry feeder 7's pairs 3 and 4 become BAD. Their lines move to spares. |
 | `clear 10-12` | The cable's pairs 10 to 12 have been fixed, and go from BAD to DEAD. |
+| `recount 12,101-150 as 14,1` | Whichever pairs carry feeder 12's pairs 101 to 150 now carry feeder 14's pairs 1 to 50. No wires move. |
 
 Changes are made in order. One is refused, and only the reason is printed, if it would:
 - move or connect onto a pair that's in use or BAD
@@ -49,6 +51,8 @@ Changes are made in order. One is refused, and only the reason is printed, if it
 - bring in a feeder pair that the cable already has
 - repair a feeder pair that the cable doesn't carry, or more lines than there are spares
 - clear a pair that isn't BAD
+- recount a range that the cable carries none of, or a range as itself
+- recount a line as a feeder pair that's already in the cable, and that keeps its name
 - run past the cable's end
 
 ## Repairing
@@ -77,6 +81,18 @@ A spare is a pair that's DEAD when the repair begins, that it doesn't name, and 
 3. If it fits nowhere, its lines are placed singly in that way, lowest first, before the next group.
 
 The work list has the moves in that order, and then a tag for each named pair that wasn't BAD yet.
+
+## Recounting
+    $ ./paircount splice --size 10 '12,103-105;DEAD,1;12,107-110;7,1-2' 'recount 12,101-200 as 14,1'
+    Old label: 12,103-105;DEAD,1;12,107-110;7,1-2
+    New label: 14,3-5;DEAD,1;14,7-10;7,1-2
+
+    Work list, in order:
+    1. Recount 12,101-200 as 14,1-100
+
+Feeder pairs that this cable doesn't carry are skipped, along with their new numbers, so the same
+change can be given for each cable downstream of a throw. The new range may be written in full, and
+may be on the same feeder. Later changes and their steps know the lines by their new names.
 
 ## Colors
 The standard 25-pair code is built in. For another, copy
@@ -109,22 +125,25 @@ These are proved for every cable, of the runs, places and steps that the program
 - A repair is refused for lack of spares only if it has fewer than it has lines to move, however
   they're scattered. The two numbers in that refusal are right.
 - An accepted splice makes every change, in order, as the table above says, and does nothing else. A
-  working line stays on its pair unless a change cuts, moves or repairs that pair. Only a repair puts
-  a line on a pair that the change doesn't name.
+  working line stays on its pair unless a change cuts, moves or repairs that pair, and only a
+  recount changes its name. Only a repair puts a line on a pair that the change doesn't name.
 - A BAD pair stays BAD, and no step touches it, until a change clears it.
 - A repair leaves every pair that it names BAD, and tags no other. It loses no line, moves only those
   on the pairs that it names, and puts them only on spares.
+- A recount leaves every line on its pair, and renames just those in the old range, each to the same
+  place in the new range. It leaves DEAD and BAD pairs as they were.
 - The steps are those of each change in turn, one for each line that it cuts, connects or moves and
-  each pair that it tags or clears. None touches a pair that its change doesn't name, apart from a
-  repair's spares.
+  each pair that it tags or clears. A recount has one step, with both of its ranges in full. None
+  touches a pair that its change doesn't name, apart from a repair's spares.
 - Following the steps in order leaves the cable as the new runs say. Each step finds its line where
   it says, connects only to a DEAD pair, tags only a DEAD pair, and never brings in a feeder pair
-  that's already there.
+  that's already there or gives two lines one name.
 
 The proofs start after the text has been read, and stop before it's printed. These are only tested:
 - Reading labels, changes and color tables. That includes seeing that `07` and `7` are one feeder,
   and that `Red/Blue` and `red / blue` are one color, even with invisible characters in them. Nothing
   checks that two names, such as `Gray` and `Grey`, are really two colors.
+- Refusing a recount whose ranges differ in length, or whose new range ends at too large a number.
 - Which spares a repair picks, and the order of the steps inside a repair or a clear. The search for
   the nearest place is proved, but forming the groups and taking them in turn isn't.
 - The built-in colors.
@@ -135,6 +154,7 @@ The tests run all three commands on generated cables of up to 4,200 pairs, with 
 and with other tables, and compare them with a plain model. Their splices cross the edges of bundles
 and super-bundles. A model crew follows each printed work list, and picks out each pair by its
 printed colors. Repairs are also compared with the model step by step, in small, crowded cables.
+Recounts are compared with it in those cables too, mixed with the other changes.
 
 Outside the working out of a splice, arithmetic and indexes that the compiler can't prove safe are
 checked at run time. So is what the proofs assume of a color table: 25 pairs, at least one bundle,
