@@ -46,7 +46,9 @@ nothing and aren't spares. DEAD and BAD are the only names that a feeder can't h
 | `recount 12,101-150 as 14,1` | Whichever pairs carry feeder 12's pairs 101 to 150 now carry feeder 14's pairs 1 to 50. No wires move. |
 
 Changes are made in order. One is refused, and only the reason is printed, if it would:
-- move or connect onto a pair that's in use or BAD
+- move or connect onto a pair that's in use or BAD. A move may use the pairs that it frees, as
+  `move 1-6 to 3` does
+- move a line onto the pair that it's already on
 - move or cut a pair that's DEAD or BAD
 - bring in a feeder pair that the cable already has
 - repair a feeder pair that the cable doesn't carry, or more lines than there are spares
@@ -108,44 +110,47 @@ mistake in the label, a change's wording, the color table or the options. 3 mean
 If the output's reader stops early, as `head` does, the tool ends quietly with 141.
 
 ## What's proved, and what's tested
-These are proved for every cable, of the runs, places and steps that the program works out:
-- Runs are accepted exactly when they add up to the cable's size and repeat no live feeder pair.
-  Both still hold after any splice.
+The proofs cover what the program works out after it has read your input, and before it prints the
+answer. These are proved for every cable:
+- A label's runs are accepted exactly when they add up to the cable's size and repeat no live feeder
+  pair. Both still hold after any splice.
 - Neighboring runs merge exactly when both are DEAD, both are BAD or they continue one feeder's
   numbering, and a merge never changes what a pair carries.
 - Looking up a feeder pair gives the pair that carries it, and finds nothing only if none does.
 - A pair gets the super-bundle, bundle and wire colors that the table lists for its position. It has
-  a super-bundle exactly when the cable has more bundles than the table has bundle colors. No two
-  pairs in a cable get the same super-bundle, bundle colors and wire colors, where two colors differ
-  if their names differ in any way.
-- A splice is refused exactly when one of its changes has a reason given above, or would move a line
-  onto the pair that it's on. The first such change is the one that's blamed, for a reason that's
-  true of the cable as the earlier changes left it. Working out a splice always ends, and can't crash
-  unless memory runs out.
+  a super-bundle exactly when the cable has more bundles than the table has bundle colors.
+- No two pairs in a cable get the same super-bundle, bundle colors and wire colors. This goes only by
+  the colors' names. Nothing checks that a crew can tell `Gray` from `Grey`, or `Red/Blue` from
+  `Blue/Red`.
+- A splice is refused exactly when one of its changes would do something in the list under
+  "Splicing". The first such change is blamed, for a reason that's true of the cable as the earlier
+  changes left it.
+- Working out a splice always ends, and can't crash unless memory runs out.
 - A repair is refused for lack of spares only if it has fewer than it has lines to move, however
   they're scattered. The two numbers in that refusal are right.
-- An accepted splice makes every change, in order, as the table above says, and does nothing else. A
-  working line stays on its pair unless a change cuts, moves or repairs that pair, and only a
+- An accepted splice makes every change in order, as the table of changes says, and does nothing else.
+- A working line stays on its pair unless a change cuts, moves or repairs that pair, and only a
   recount changes its name. Only a repair puts a line on a pair that the change doesn't name.
 - A BAD pair stays BAD, and no step touches it, until a change clears it.
 - A repair leaves every pair that it names BAD, and tags no other. It loses no line, moves only those
   on the pairs that it names, and puts them only on spares.
 - A recount leaves every line on its pair, and renames just those in the old range, each to the same
   place in the new range. It leaves DEAD and BAD pairs as they were.
-- The steps are those of each change in turn, one for each line that it cuts, connects or moves and
-  each pair that it tags or clears. A recount has one step, with both of its ranges in full. None
-  touches a pair that its change doesn't name, apart from a repair's spares.
-- Following the steps in order leaves the cable as the new runs say. Each step finds its line where
+- The work list takes the changes in turn. It has one step for each line that's cut, connected or
+  moved, each pair that's tagged or cleared, and each recount. A recount's step has both ranges in
+  full. No step touches a pair that its change doesn't name, apart from a repair's spares.
+- Following the steps in order leaves the cable as the new label says. Each step finds its line where
   it says, connects only to a DEAD pair, tags only a DEAD pair, and never brings in a feeder pair
   that's already there or gives two lines one name.
 
-The proofs start after the text has been read, and stop before it's printed. These are only tested:
+These are only tested:
 - Reading labels, changes and color tables. That includes seeing that `07` and `7` are one feeder,
-  and that `Red/Blue` and `red / blue` are one color, even with invisible characters in them. Nothing
-  checks that two names, such as `Gray` and `Grey`, are really two colors.
-- Refusing a recount whose ranges differ in length, or whose new range ends at too large a number.
+  and that `Red/Blue` and `red / blue` are one color, even with invisible characters in them.
+- Refusing a change whose two ranges differ in length, that has DEAD or BAD as a feeder, or that
+  recounts to too large a number.
+- The reason that's given when a label is refused.
 - Which spares a repair picks, and the order of the steps inside a repair or a clear. The search for
-  the nearest place is proved, but forming the groups and taking them in turn isn't.
+  the nearest spares in a row is proved, but how a repair groups its lines and uses that search isn't.
 - The built-in colors.
 - That each command passes on the size, label, changes and table that you gave it.
 - Printing labels, locations and work lists, the wording of a refusal, and exit codes.
@@ -156,6 +161,6 @@ and super-bundles. A model crew follows each printed work list, and picks out ea
 printed colors. Repairs are also compared with the model step by step, in small, crowded cables.
 Recounts are compared with it in those cables too, mixed with the other changes.
 
-Outside the working out of a splice, arithmetic and indexes that the compiler can't prove safe are
-checked at run time. So is what the proofs assume of a color table: 25 pairs, at least one bundle,
-and no color twice in a section.
+The proofs assume that a recount's two ranges are the same length, and that a color table has 25
+pairs, at least one bundle and no color twice in a section. The program checks those as it runs. It
+also checks any arithmetic or index that isn't proved safe, and stops if one is out of range.
