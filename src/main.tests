@@ -576,6 +576,37 @@ test "a table can be joined from files that each begin with a byte-order mark" w
   })
 }
 
+// Saves a table whose first 26 lines are the standard [pairs].
+fn write_table_with(wraps: Str) {
+  write_file("mine", "[pairs]\n{Scheme.standard.palette().wires.join("\n")}\n{wraps}")
+}
+
+fn standard_bundles(count: Size) -> Text { Scheme.standard.palette().bundles[..count].join("\n") }
+
+test "a stray line in a table doesn't shift the bundles' colors" with scenarios {
+  with_tool(() => {
+    write_table_with("[bundles]\n; binder colors\n{standard_bundles(4)}\n")
+    expect run_command("find {spec_cable} 12,130 --colors mine")
+      == failed(2, "mine: line 28: a color has to begin with a letter or a digit")
+  })
+}
+
+test "a heading that has lost its brackets isn't a color" with scenarios {
+  with_tool(() => {
+    write_table_with("[bundles]\n{standard_bundles(4)}\n Super-Bundles\nWhite\n")
+    expect run_command("show {spec_cable} --colors mine")
+      == failed(2, "mine: line 32: a section's name needs its brackets, and can't be a color")
+  })
+}
+
+test "a color may be in any script, or begin with a digit" with scenarios {
+  with_tool(() => {
+    write_table_with("[bundles]\n\u{200b}White\n白\n3 stripes\nÉcru\n")
+    expect run_command("find {spec_cable} 7,25 --colors mine")
+      == printed("7,25 is on pair 100: bundle 4 (Écru), wires Violet/Slate")
+  })
+}
+
 test "a reader that goes away ends the tool with 141" with scenarios {
   with_tool(() => {
     process = start_command("show {spec_cable}")
