@@ -120,3 +120,58 @@ test "however one of its lines ends, a table is read whole or refused" {
     expect parse(text) fails _
   }
 }
+
+fn is_refused_at(text: Str, line: Int) -> Bool {
+  _ = parse(text) catch mistake { return "{mistake}".starts_with("line {line}: ") }
+  false
+}
+
+fn seen_chars_with(properties: [Str]) -> List<Char> {
+  unseen = Set.of(unseen_chars)
+  properties.flat_map(property => chars_with(property)).filter(char => not unseen.has(char))
+}
+
+test "a remark or a ruled line is refused wherever it is in a table" {
+  stray = each("; binder colors", "// wraps", "---------", " \u{feff} * Blue")
+  lines = standard_text.lines()
+  for at in 1..=lines.size {
+    text = "{lines[..at].join("\n")}\n{stray}\n{lines[at..].join("\n")}"
+    expect is_refused_at(text, at + 1)
+  }
+}
+
+test "no line that begins with punctuation, a symbol or a loose accent is a color" {
+  heading = each(Section.all).heading
+  for first in seen_chars_with(["P", "S", "M"]).filter(char => char != '#') {
+    expect is_refused_at("{heading}\n{first} Blue", 2)
+  }
+}
+
+test "a color can begin with any letter or digit of any script" {
+  for firsts in seen_chars_with(["L", "Nd"]).chunks(100) {
+    names: List<Text> = firsts.map(first => "{first} {Int(first)}")
+    expect parse("[pairs]\n{pair_lines(25)}[bundles]\n{names.join("\n")}").bundles == names
+  }
+}
+
+test "a section's name is never a color, in any case, whatever can't be seen around it" {
+  heading = each(Section.all).heading
+  name = each("pairs", "PAIRS", "bundles", "bUndLes", "super-bundles", "Super-Bundles")
+  expect is_refused_at("{heading}\n{name}", 2)
+  for unseen in unseen_chars.filter(char => char != '\n') {
+    expect is_refused_at("{heading}\n{unseen} {name} {unseen}", 2)
+  }
+}
+
+test "a color may have a section's name in it" {
+  color = each("pair", "pairs 1-25", "Blue bundles", "super bundles")
+  expect parse("[pairs]\n{pair_lines(25)}[bundles]\n{color}").place_of(1, 25).bundle.color == color
+}
+
+test "what a color begins with is the first thing that can be seen of it" {
+  start = "[pairs]\n{pair_lines(25)}[bundles]\n"
+  for unseen in unseen_chars.filter(char => not char.is_unsafe_to_print()) {
+    expect is_refused_at("{start}{unseen} ; Blue", 28)
+    expect parse("{start}{unseen} Blue").bundles.size == 1
+  }
+}
