@@ -48,5 +48,7 @@
   the table has a number but no color.
 - A table skips blank lines, and comments, which are lines that begin with `#`. Invisible characters,
   such as a byte-order mark, never decide whether a line is blank, a comment, a heading or a color.
+- The letter or digit that begins a color is what Unicode calls a letter or a decimal digit. So an
+  emoji, `½` or `①` can't come first, though it can come later.
 - A table is UTF-8, and its lines end with LF or CR LF. One where any other line ending runs two
   lines together is refused, even if the first is a comment.

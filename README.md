@@ -104,6 +104,10 @@ cable has more bundles than the table has bundle colors, each location names a s
 In a table, `#` makes a comment only at the start of a line. So a line `#FF8000` is skipped, which
 moves the later colors up, and `Blue # faded` is all one color's name.
 
+In every section, a color has to begin with a letter or a digit, of any script. It can't be `pairs`,
+`bundles` or `super-bundles`, in any case. Surrounding spaces and invisible characters decide neither.
+A table that breaks this rule is refused, with the line's number.
+
 ## Exit codes
 0 is success. 1 means that the cable doesn't carry the feeder pair, or a change was refused. 2 is a
 mistake in the label, a change's wording, the color table or the options. 3 means that output was lost.

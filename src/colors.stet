@@ -24,6 +24,8 @@ pub type BadTable =
   | no_heading(line: Int)
   | odd_line_ending(line: Int)
   | unprintable(line: Int)
+  | stray_line(line: Int)
+  | bare_heading(line: Int)
   | repeated(line: Int, color: Text)
   | wrong_pair_count(Int)
   | no_bundles
@@ -34,6 +36,9 @@ pub BadTable is Shown {
       :no_heading(line) => "line {line}: expected [pairs], [bundles] or [super-bundles]"
       :odd_line_ending(line) => "line {line}: a comment has to end with LF or CR LF"
       :unprintable(line) => "line {line}: a color can't have a tab or another control character"
+      :stray_line(line) => "line {line}: a color has to begin with a letter or a digit"
+      :bare_heading(line) =>
+        "line {line}: a section's name needs its brackets, and can't be a color"
       :repeated(line, color) => "line {line}: {color} is in this section twice"
       :wrong_pair_count(count) => "[pairs] needs {pairs_per_bundle} lines, but has {count}"
       :no_bundles => "[bundles] needs at least one line"
@@ -50,6 +55,14 @@ fn visible_part(line: Str) -> Text {
 // An editor may start a new line after one of these, though `lines` doesn't.
 fn looks_like_line_ending(char: Char) -> Bool {
   char is '\r' | '\u{b}' | '\u{c}' | '\u{85}' | '\u{2028}' | '\u{2029}'
+}
+
+fn begins_like_a_color(visible: Str) -> Bool {
+  visible.chars.first() is some(first) and (unicode.is_letter(first) or unicode.is_digit(first))
+}
+
+fn is_section_name(visible: Str) -> Bool {
+  Section.all.any(section => unicode.equals_no_case("[{visible}]", section.heading))
 }
 
 pub fn parse(text: Str) -> ColorTable {
@@ -77,6 +90,8 @@ pub fn parse(text: Str) -> ColorTable {
     // A color keeps its invisible characters, which some scripts need for their spelling.
     entry = unicode.trim(written)
     if entry.chars.any(char => char.is_unsafe_to_print()) { fail BadTable.unprintable(line) }
+    if not begins_like_a_color(visible) { fail BadTable.stray_line(line) }
+    if is_section_name(visible) { fail BadTable.bare_heading(line) }
     key = unicode.name_key(unicode.words(visible).join(""))
     if not seen.add((section, key)) { fail BadTable.repeated(line, entry) }
     listed.get_or_insert(section, []).push(entry)

@@ -105,7 +105,7 @@ test "nothing that can't be seen makes one color into two" {
 }
 
 test "a color is printed as it was spelled, even with a joiner or an emoji's selector" {
-  color = each("قهوه\u{200c}ای", "❤\u{fe0f}")
+  color = each("قهوه\u{200c}ای", "Red ❤\u{fe0f}")
   expect parse("[pairs]\n{pair_lines(25)}[bundles]\n{color}").place_of(1, 25).bundle.color == color
 }
 
