@@ -607,6 +607,29 @@ test "a color may be in any script, or begin with a digit" with scenarios {
   })
 }
 
+fn too_few_colors(bundles: Int, listed: Int) -> CommandResult {
+  counts = "the cable has {bundles} bundles, but the table has colors for only {listed}"
+  failed(2, "{counts}, so it needs more [bundles] or some [super-bundles]")
+}
+
+test "a table that's cut short doesn't start its bundles' colors again" with scenarios {
+  (size, pair, bundles) = each((600, 300, 24), (251, 1, 11))
+  with_tool(() => {
+    write_table_with("[bundles]\n{standard_bundles(10)}\n")
+    expect run_command("find --size {size} 1,1-{size} 1,{pair} --colors mine")
+      == too_few_colors(bundles, 10)
+  })
+}
+
+test "a table with one super-bundle color will do for a cable that has more" with scenarios {
+  with_tool(() => {
+    write_table_with("[bundles]\nBlue\nOrange\n[super-bundles]\nWhite\n")
+    wraps = "super-bundle 2 (color not in the table), bundle 4 (Orange)"
+    expect run_command("find {spec_cable} 7,1 --colors mine")
+      == printed("7,1 is on pair 76: {wraps}, wires White/Blue")
+  })
+}
+
 test "a reader that goes away ends the tool with 141" with scenarios {
   with_tool(() => {
     process = start_command("show {spec_cable}")
