@@ -107,6 +107,12 @@ pub fn standard() -> ColorTable {
   parse(standard_text) catch mistake { panic("the built-in color table is wrong: {mistake}") }
 }
 
+// Only a super-bundle color shows that the bundles' colors are meant to start again. Without one,
+// a table that runs out of them may have been cut short.
+pub spec fn ColorTable.is_enough_for(self, cable_size: Int) -> Bool {
+  cable_size <= @bundles.size * 25 or @super_bundles.size > 0
+}
+
 // How many columns of a terminal the longest name for a pair's wires takes.
 pub fn ColorTable.widest_wires(self) -> Int {
   @pairs.map(wires => unicode.display_width(wires)).max() else panic("a table has 25 pairs")
@@ -123,9 +129,15 @@ pub data Bundle { super_bundle: SuperBundle?, number: Positive, color: Text }
 pub data Place { bundle: Bundle, wires: Text }
 
 pub fn ColorTable.place_of(self, pair: Positive, cable_size: Positive) -> Place {
+  proved require @is_enough_for(cable_size)
   claim (result.bundle.number - 1) * 25 < pair <= result.bundle.number * 25
   claim result.wires == @pairs[pair - (result.bundle.number - 1) * 25 - 1]
   claim result.bundle.color == @bundles[(result.bundle.number - 1) % @bundles.size]
+
+  // A table with no super-bundles never gives a bundle the color that it lists for another.
+  claim if @super_bundles.is_empty() and pair <= cable_size {
+    @bundles.get(result.bundle.number - 1) == result.bundle.color
+  }
 
   // A super-bundle is named exactly when the cable's bundles outnumber their colors. Each holds one
   // bundle of every color.
@@ -171,7 +183,7 @@ pub spec fn look_alike(a: Place, b: Place) -> Bool {
 }
 
 pub proof fn no_two_pairs_look_alike(colors: ColorTable, size: Positive, a: Positive, b: Positive) {
-  require a < b <= size
+  require a < b <= size and colors.is_enough_for(size)
   claim not look_alike(colors.place_of(a, size), colors.place_of(b, size))
 }
 

@@ -834,6 +834,10 @@ fn Scheme.palette(self) -> Palette {
   Palette { wires, bundles: wires[..24], super_bundles: tips }
 }
 
+fn Scheme.runs_out(self, size: Int) -> Bool {
+  self is :own(bundle_colors, 0) and size > bundle_colors * 25
+}
+
 // Returns the options for a cable of this size, and saves any table that they name.
 fn Scheme.set_up(self, size: Int) -> Text {
   if self is :standard { return "--size {size}" }
@@ -1220,5 +1224,33 @@ test "find and show send a crew to the pairs that the model has" (
     }
 
     expect listed == pairs
+  })
+}
+
+test "every command refuses just the tables that run out of colors, whichever pair it's about"
+    with scenarios {
+  scheme = Scheme.own(each(1, 2), each(0, 1))
+  (size, bundles) = each((25, 1), (26, 2), (50, 2), (51, 3))
+  cable = "1,1-{size}"
+  commands: List<(Text, u8)> = [
+    ("find {cable} 1,1", 0),
+    ("find {cable} 1,{size}", 0),
+    ("find {cable} 2,1", 1),
+    ("show {cable}", 0),
+    ("splice {cable} 'cut 1'", 0),
+    ("splice {cable} 'recount 1,1 as 2,1'", 0),
+    ("splice {cable} 'clear 1'", 1),
+  ]
+
+  with_tool(() => {
+    options = scheme.set_up(size)
+    for (command, exit_code) in commands {
+      outcome = run_command("{command} {options}")
+      if scheme.runs_out(size) {
+        expect outcome == too_few_colors(bundles, scheme.palette().bundles.size)
+      } else {
+        expect outcome.exit_code == exit_code
+      }
+    }
   })
 }

@@ -8,11 +8,15 @@ import ./recounts { Recount }
 import ./runs { Positive }
 
 pub fn location(cable: Cable, color_table: ColorTable, pair: Positive) -> Text {
+  proved require color_table.is_enough_for(cable.size)
+
   "pair {pair}: {color_table.place_of(pair, cable.size)}"
 }
 
 // Lists every pair under its bundle, with its wires' colors and what it carries.
 pub fn list_pairs<E>(cable: Cable, color_table: ColorTable, print: fn(Str) fails E) {
+  proved require color_table.is_enough_for(cable.size)
+
   print("Label: {labels.format(cable.label)}")
 
   number_width = "{cable.size}".size
@@ -33,6 +37,8 @@ pub fn list_pairs<E>(cable: Cable, color_table: ColorTable, print: fn(Str) fails
 }
 
 pub fn list_work<E>(job: Job, color_table: ColorTable, print: fn(Str) fails E) {
+  proved require color_table.is_enough_for(job.before.size)
+
   print("Old label: {labels.format(job.before.label)}")
   print("New label: {labels.format(job.after.label)}")
   print("\nWork list, in order:")
