@@ -22,6 +22,8 @@
 10. A repair is never refused for lack of spares when there are enough.
 11. A recount leaves every line on its cable pair, and renames just those in the old range.
 12. A recount leaves DEAD and BAD pairs as they were.
+13. A color table that breaks a rule under "Colors" in README.md is refused, and never gives me a
+    location.
 
 ## Other rules that a user would notice
 - A feeder's name is ASCII letters and digits, and can be anything but DEAD or BAD. It's written in
@@ -44,8 +46,9 @@
 - A recount's whole new range has to fit in a label, even if the pairs at its end are skipped.
 - A recount of a range to itself, in a cable that carries none of it, is refused as not carried.
 - A color table needs exactly 25 pair colors and at least one bundle color. No section may repeat a
-  color, ignoring case, spaces of any kind and invisible characters. A super-bundle past the end of
-  the table has a number but no color.
+  color, ignoring case, spaces of any kind and invisible characters.
+- A mistake in the label is reported before a table that has too few colors for the cable, and that
+  before anything about the feeder pair or the changes.
 - A table skips blank lines, and comments, which are lines that begin with `#`. Invisible characters,
   such as a byte-order mark, never decide whether a line is blank, a comment, a heading or a color.
 - The letter or digit that begins a color is what Unicode calls a letter or a decimal digit. So an

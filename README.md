@@ -108,6 +108,13 @@ In every section, a color has to begin with a letter or a digit, of any script. 
 `bundles` or `super-bundles`, in any case. Surrounding spaces and invisible characters decide neither.
 A table that breaks this rule is refused, with the line's number.
 
+A table that lists no super-bundle color needs a bundle color for each of the cable's bundles, or
+every command refuses it, whichever pair you ask about. With at least one, a super-bundle past the end
+of the list is shown as "color not in the table".
+
+**These rules don't catch all damage to a table.** A stray line of plain words, such as `binder colors`,
+still counts as a color, and a missing line may go unseen. Either shifts the colors after it.
+
 ## Exit codes
 0 is success. 1 means that the cable doesn't carry the feeder pair, or a change was refused. 2 is a
 mistake in the label, a change's wording, the color table or the options. 3 means that output was lost.

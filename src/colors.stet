@@ -29,6 +29,7 @@ pub type BadTable =
   | repeated(line: Int, color: Text)
   | wrong_pair_count(Int)
   | no_bundles
+  | too_few_bundles(needed: Int, listed: Int)
 
 pub BadTable is Shown {
   fn text(self) -> Text {
@@ -42,6 +43,10 @@ pub BadTable is Shown {
       :repeated(line, color) => "line {line}: {color} is in this section twice"
       :wrong_pair_count(count) => "[pairs] needs {pairs_per_bundle} lines, but has {count}"
       :no_bundles => "[bundles] needs at least one line"
+      :too_few_bundles(needed, listed) => {
+        counts = "the cable has {needed} bundles, but the table has colors for only {listed}"
+        "{counts}, so it needs more [bundles] or some [super-bundles]"
+      }
     }
   }
 }
@@ -111,6 +116,15 @@ pub fn standard() -> ColorTable {
 // a table that runs out of them may have been cut short.
 pub spec fn ColorTable.is_enough_for(self, cable_size: Int) -> Bool {
   cable_size <= @bundles.size * 25 or @super_bundles.size > 0
+}
+
+pub fn ColorTable.check_is_enough_for(self, cable_size: Positive) {
+  claim succeeds == @is_enough_for(cable_size)
+
+  needed = cable_size.ceil_div(pairs_per_bundle)
+  if needed > @bundles.size and @super_bundles.is_empty() {
+    fail BadTable.too_few_bundles(needed, @bundles.size)
+  }
 }
 
 // How many columns of a terminal the longest name for a pair's wires takes.

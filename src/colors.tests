@@ -32,8 +32,14 @@ test "reads a table that was saved on Windows, with its sections in another orde
   text = "\u{feff}[Bundles]\n  Grün \n# a comment\n\nRot\n[pairs]\n{pair_lines(25)}"
   colors = parse(text.replace("\n", "\r\n"))
   expect "{colors.place_of(2, 50)}" == "bundle 1 (Grün), wires color 2"
-  expect "{colors.place_of(100, 100)}"
-    == "super-bundle 2 (color not in the table), bundle 4 (Rot), wires color 25"
+  expect "{colors.place_of(50, 50)}" == "bundle 2 (Rot), wires color 25"
+  expect colors.check_is_enough_for(100) fails BadTable.too_few_bundles(4, 2)
+}
+
+test "the largest cable's bundles are counted without overflow" {
+  colors = parse("[pairs]\n{pair_lines(25)}[bundles]\nBlue")
+  largest = Int.max_value()
+  expect colors.check_is_enough_for(largest) fails BadTable.too_few_bundles(largest / 25 + 1, 1)
 }
 
 test "a table needs exactly 25 pairs, and a bundle" {

@@ -52,6 +52,8 @@ fn read_cable(size: Positive, label: Str) -> Cable {
 }
 
 fn find(cable: Cable, color_table: ColorTable, wanted: Str) -> Text {
+  proved require color_table.is_enough_for(cable.size)
+
   line = labels.parse_feeder_pair(wanted)
     else stop(:bad_input, "expected one feeder pair, such as 12,117, but got \"{wanted}\"")
   pair = cable.find(line) else stop(:refused, "this cable doesn't carry feeder pair {line}")
@@ -59,6 +61,8 @@ fn find(cable: Cable, color_table: ColorTable, wanted: Str) -> Text {
 }
 
 fn splice(cable: Cable, written: [Text]) -> Job {
+  claim if succeeds { result.before == cable }
+
   wanted = written.map(text => changes.parse(text) catch e {
     advice = match e {
       changes.Mistake(mistake) => mistake.advice
@@ -75,12 +79,17 @@ fn splice(cable: Cable, written: [Text]) -> Job {
 
 fn run(options: Options, print: fn(Str) fails io.Error) {
   color_table = read_colors(options.colors)
+  cable = match options.command {
+    :find(label, _) | :show(label) | :splice(label, _) => read_cable(options.size, label)
+  }
+
+  // This follows the label, so that a mistyped size isn't blamed on the table.
+  color_table.check_is_enough_for(cable.size) catch mistake { stop(:bad_input, "{mistake}") }
+
   match options.command {
-    :find(label, wanted) => print(find(read_cable(options.size, label), color_table, wanted))
-    :show(label) => reports.list_pairs(read_cable(options.size, label), color_table, print)
-    :splice(label, written) => {
-      reports.list_work(splice(read_cable(options.size, label), written), color_table, print)
-    }
+    :find(_, wanted) => print(find(cable, color_table, wanted))
+    :show(_) => reports.list_pairs(cable, color_table, print)
+    :splice(_, written) => reports.list_work(splice(cable, written), color_table, print)
   }
 }
 

@@ -621,6 +621,14 @@ test "a table that's cut short doesn't start its bundles' colors again" with sce
   })
 }
 
+test "a size that doesn't match the label isn't blamed on the table" with scenarios {
+  with_tool(() => {
+    write_table_with("[bundles]\n{standard_bundles(4)}\n")
+    expect run_command("show --size 1000 1,1-100 --colors mine")
+      == failed(2, "the label's runs add up to 100, but the cable's size is 1000")
+  })
+}
+
 test "a table with one super-bundle color will do for a cable that has more" with scenarios {
   with_tool(() => {
     write_table_with("[bundles]\nBlue\nOrange\n[super-bundles]\nWhite\n")
@@ -836,6 +844,12 @@ fn Scheme.palette(self) -> Palette {
 
 fn Scheme.runs_out(self, size: Int) -> Bool {
   self is :own(bundle_colors, 0) and size > bundle_colors * 25
+}
+
+// Adds a super-bundle color to a table that would be refused, so that the case still tests an
+// answer.
+fn Scheme.enough_for(self, size: Int) -> Scheme {
+  if self is :own(bundle_colors, _) and @runs_out(size) { :own(bundle_colors, 1) } else { self }
 }
 
 // Returns the options for a cable of this size, and saves any table that they name.
@@ -1059,10 +1073,11 @@ fn draw_requests(edit rng: random.Rng, scheme: Scheme, take pairs: Pairs) -> Lis
 type CableSize = Int where 1 <= it <= 4200  // That's about the largest cable that's made.
 
 test "splices across the edges of bundles match the model, in any cable and colors" (
-  scheme: Scheme,
+  drawn: Scheme,
   size: CableSize,
   seed: u32,
 ) with scenarios {
+  scheme = drawn.enough_for(size)
   var rng = random.new(seed)
   start = draw_cable(edit rng, size)
   requests = draw_requests(edit rng, scheme, start)
@@ -1111,11 +1126,12 @@ fn draw_crowded_cable(edit rng: random.Rng) -> Pairs {
 }
 
 test "a repair picks the model's spares, and lists its steps in the model's order" (
-  scheme: Scheme,
+  drawn: Scheme,
   seed: u32,
 ) with scenarios {
   var rng = random.new(seed)
   start = draw_crowded_cable(edit rng)
+  scheme = drawn.enough_for(start.size)
   opened = scheme.open_cable(start.size)
   with_tool(() => {
     command = "splice {scheme.set_up(start.size)} '{model_label(start)}'"
@@ -1170,7 +1186,7 @@ test "a crew that goes by colors can move every line of a cable along by one" wi
     (Scheme.standard, 600),
     (Scheme.standard, 601),
     (Scheme.standard, 3601),
-    (Scheme.own(1, 0), 51),
+    (Scheme.own(1, 1), 51),
     (Scheme.own(4, 3), 100),
     (Scheme.own(3, 2), 240),
   )
@@ -1188,10 +1204,11 @@ test "a crew that goes by colors can move every line of a cable along by one" wi
 }
 
 test "find and show send a crew to the pairs that the model has" (
-  scheme: Scheme,
+  drawn: Scheme,
   size: CableSize,
   seed: u32,
 ) with scenarios {
+  scheme = drawn.enough_for(size)
   var rng = random.new(seed)
   pairs = draw_cable(edit rng, size)
   wanted = rng.sample(pairs.filter_map(pair => if pair is :live(line) { line } else { none }), 3)
