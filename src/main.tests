@@ -337,6 +337,66 @@ test "a later change can't use a pair that a repair has tagged" with scenarios {
   })
 }
 
+fn spare_refusal(change_number: Int, change: Str, pair: Int) -> CommandResult {
+  blamed = "change {change_number}, \"{change}\""
+  advice = "name all of the damage in one repair"
+  failed(1, "{blamed}: an earlier repair took pair {pair} as a spare, so {advice}")
+}
+
+test "a repair can't name a pair that an earlier one took as a spare" with scenarios {
+  (earlier, number, later) = each(
+    ("'repair 12,110'", 2, "repair 12,109-111"),
+    ("'repair 10'", 2, "repair 51"),
+    ("'repair 10' 'move 51 to 60'", 3, "repair 50-52"),
+    ("'repair 10' 'cut 51' 'connect 8,1 to 51'", 4, "repair 8,1"),
+    ("'repair 10' 'recount 12,101-150 as 14,1'", 3, "repair 14,10"),
+    ("'repair 76' 'repair 10-11'", 3, "repair 75 52 51"),
+  )
+
+  with_tool(() => {
+    expect run_command("splice {spec_cable} {earlier} '{later}'")
+      == spare_refusal(number, later, 51)
+  })
+}
+
+test "a repair's other refusals come before one for a taken spare" with scenarios {
+  (change, reason) = each(
+    ("repair 51 101", "the cable ends at pair 100"),
+    ("repair 51 8,1", "this cable doesn't carry feeder pair 8,1"),
+    ("repair 51-75", "the repair needs 1 spare, but has 0"),
+  )
+
+  with_tool(() => {
+    expect run_command("splice {spec_cable} 'repair 10' '{change}'")
+      == failed(1, "change 2, \"{change}\": {reason}")
+  })
+}
+
+test "a repair may name a pair that's been tagged, or that a move filled" with scenarios {
+  with_tool(() => {
+    wanted = "'repair 10' 'repair 10' 'move 20 to 60' 'repair 12,120'"
+    expect run_command("splice {spec_cable} {wanted}") == printed("""
+      Old label: 12,101-150;DEAD,25;7,1-25
+      New label: 12,101-109;BAD,1;12,111-119;DEAD,1;12,121-150;12,110-110;DEAD,7;12,120-120;BAD,1;DEAD,15;7,1-25
+
+      Work list, in order:
+      1. Move 12,110
+           from pair 10: bundle 1 (White/Blue), wires Red/Slate
+           to   pair 51: bundle 3 (White/Green), wires White/Blue
+      2. Tag as damaged
+           at   pair 10: bundle 1 (White/Blue), wires Red/Slate
+      3. Move 12,120
+           from pair 20: bundle 1 (White/Blue), wires Yellow/Slate
+           to   pair 60: bundle 3 (White/Green), wires Red/Slate
+      4. Move 12,120
+           from pair 60: bundle 3 (White/Green), wires Red/Slate
+           to   pair 59: bundle 3 (White/Green), wires Red/Brown
+      5. Tag as damaged
+           at   pair 60: bundle 3 (White/Green), wires Red/Slate
+      """)
+  })
+}
+
 test "recount renames a range of lines in one step" with scenarios {
   with_tool(() => {
     expect run_command("splice {spec_cable} 'recount 12,101-150 as 14,1-50'") == printed("""
