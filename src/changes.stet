@@ -344,12 +344,19 @@ spec fn Change.adds_steps(self, earlier: Job, job: Job) -> Bool {
     and every at in earlier.steps.size..job.steps.size { @asks_for(job.steps[at], earlier.after) }
 }
 
+// Only a repair takes spares, and no change gives one back.
+spec fn Change.adds_spares(self, earlier: Job, job: Job) -> Bool {
+  if self is :repair(_) { return repairs.adds_spares(earlier, job) }
+  job.taken_spares == earlier.taken_spares
+}
+
 fn make(edit job: Job, change: Change) {
   claim job.before == old job.before
   claim succeeds == change.is_allowed(old job.after)
   claim if fails Refusal(reason) { change.is_stopped_by(reason, old job.after) }
   claim if succeeds { change.is_made(old job.after, job.after) }
   claim if succeeds { change.adds_steps(old job, job) }
+  claim if succeeds { change.adds_spares(old job, job) }
 
   match change {
     :cut(from) => cut(edit job, from)
@@ -364,12 +371,14 @@ fn make(edit job: Job, change: Change) {
 // Whether the job comes of making these changes in order, and nothing else. Each was allowed on the
 // cable that the last one left, and has its steps in the work list even if a later one undoes it.
 spec fn leads_to(cable: Cable, changes: [Change], job: Job) -> Bool {
-  change = changes.last() else return job.after == cable and job.steps.is_empty()
+  change = changes.last()
+    else return job.after == cable and job.steps.is_empty() and job.taken_spares.is_empty()
   any earlier: Job {
     leads_to(cable, changes[..changes.size - 1], earlier)
       and change.is_allowed(earlier.after)
       and change.is_made(earlier.after, job.after)
       and change.adds_steps(earlier, job)
+      and change.adds_spares(earlier, job)
   }
 }
 

@@ -3,7 +3,7 @@
 import ./cables { Cable }
 import ./labels
 import ./recounts { FeederRange, Recount }
-import ./runs { Content, FeederPair, Positive }
+import ./runs { Content, FeederPair, Positive, Span, covers }
 
 pub type Step =
   | cut(line: FeederPair, from: Positive)
@@ -67,10 +67,17 @@ pub type Job {
   pub readonly before: Cable,
   pub readonly steps: List<Step>,
   pub readonly after: Cable,
+  pub readonly taken_spares: List<Span>,  // Its repairs' spares, whatever they carry now.
 }
   claim @after.size == @before.size
   claim every pair: Int { @after.carried(pair) == carried_after(@before, @steps, pair) }
   claim is_safe(@before, @steps)
+  // This holds after each step, so none can tag a pair once a repair has taken it.
+  claim every pair: Int {
+    if @has_taken(pair) { @after.carried(pair) is not :bad }
+  }
+
+pub spec fn Job.has_taken(self, pair: Int) -> Bool { covers(@taken_spares, pair) }
 
 // Whether this is the job `start`, with `count` more steps.
 pub spec fn Job.follows(self, start: Job, count: Int) -> Bool {
@@ -113,8 +120,9 @@ pub Refusal is Shown {
 
 pub fn Job.new(cable: Cable) -> Job {
   claim result.before == cable and result.after == cable and result.steps.is_empty()
+  claim result.taken_spares.is_empty()
 
-  Job { before: cable, steps: [], after: cable }
+  Job { before: cable, steps: [], after: cable, taken_spares: [] }
 }
 
 fn Job.line_to_lift(self, pair: Positive) -> FeederPair {
@@ -192,8 +200,20 @@ pub fn Job.move(edit self, from: Positive, to: Positive) {
   @steps.push(:move(line, from, to))
 }
 
+pub fn Job.record_spares(edit self, taken: [Span]) {
+  proved require every pair: Int {
+    if covers(taken, pair) { @after.carried(pair) is :live(_) }
+  }
+
+  claim every pair: Int {
+    @has_taken(pair) == ((old self).has_taken(pair) or covers(taken, pair))
+  }
+
+  @taken_spares.extend(taken)
+}
+
 pub fn Job.tag(edit self, at: Positive) {
-  proved require at <= @after.size and @after.carried(at) is :dead
+  proved require at <= @after.size and @after.carried(at) is :dead and not @has_taken(at)
   claim @before == old @before
   claim every pair: Int {
     @after.carried(pair) == if pair == at { :bad } else { (old @after).carried(pair) }

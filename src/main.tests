@@ -830,8 +830,15 @@ fn model_recount(start: Pairs, first: Line, count: Int, to: Line) -> Pairs? {
   pairs
 }
 
-// Returns none if the request has to be refused.
-fn model_splice(take pairs: Pairs, request: Request) -> Pairs? {
+// Returns the lowest of the `taken` indexes that a repair names, if nothing else stops the repair.
+fn model_named_spare(pairs: Pairs, taken: Set<Int>, reported: [Report]) -> Int? {
+  _ = try model_repair(pairs, reported)
+  named = try model_damage(pairs, reported)
+  named.first_where(at => taken.has(at))
+}
+
+// Returns none if the request has to be refused. `taken` has the indexes of the splice's spares.
+fn model_splice(take pairs: Pairs, edit taken: Set<Int>, request: Request) -> Pairs? {
   match request {
     :cut(first, count) => {
       _ = try model_lift(edit pairs, first, count)
@@ -845,7 +852,15 @@ fn model_splice(take pairs: Pairs, request: Request) -> Pairs? {
       lines = try model_lift(edit pairs, first, count)
       model_lay(pairs, lines, to)
     }
-    :repair(reported) => model_repair(pairs, reported)?.pairs
+    :repair(reported) => {
+      if model_named_spare(pairs, taken, reported) is not none { return none }
+      repaired = try model_repair(pairs, reported)
+      for at, pair in repaired.pairs {
+        if pairs[at] is :dead and pair is :live(_) { _ = taken.add(at) }
+      }
+
+      repaired.pairs
+    }
     :clear(first, count) => {
       for pair in first..first + count {
         if pairs.get(pair - 1) != :bad { return none }
@@ -1033,10 +1048,15 @@ fn check_splices(scheme: Scheme, start: Pairs, requests: [Request]) {
   opened = scheme.open_cable(start.size)
   options = scheme.set_up(start.size)
   var pairs = start, command = "splice {options} '{model_label(start)}'"
+  var taken = Set<Int>(), made = 0
   for request in requests {
     outcome = run_command("{command} {request.written()}")
-    expected = model_splice(pairs, request) else {
+    expected = model_splice(pairs, edit taken, request) else {
       expect (outcome.exit_code, outcome.stdout) == (1, "")
+      if request is :repair(reported) and model_named_spare(pairs, taken, reported) is some(at) {
+        expect outcome == spare_refusal(made + 1, request.written().trim_chars("'"), at + 1)
+      }
+
       continue
     }
 
@@ -1047,6 +1067,7 @@ fn check_splices(scheme: Scheme, start: Pairs, requests: [Request]) {
 
     pairs = expected
     command += " {request.written()}"
+    made += 1
   }
 }
 
@@ -1103,7 +1124,7 @@ fn draw_start(edit rng: random.Rng, scheme: Scheme, size: Int, count: Int) -> In
 
 // Most requests that are drawn blindly get refused, so this keeps only a few of those.
 fn draw_requests(edit rng: random.Rng, scheme: Scheme, take pairs: Pairs) -> List<Request> {
-  var requests = List<Request>()
+  var requests = List<Request>(), taken = Set<Int>()
   while requests.size < 20 {
     kind = Kind.all[rng.below(Kind.all.size)]
 
@@ -1119,7 +1140,7 @@ fn draw_requests(edit rng: random.Rng, scheme: Scheme, take pairs: Pairs) -> Lis
     }
 
     request = kind.request(rng.between(1, 2), first, count, to)
-    if model_splice(pairs, request) is some(spliced) {
+    if model_splice(pairs, edit taken, request) is some(spliced) {
       pairs = spliced
       requests.push(request)
     } else if rng.chance(0.1) {
@@ -1148,9 +1169,9 @@ test "the drawn requests include accepted ones of every kind that cross a super-
   var crossing = Set<Kind>()
   for seed in 0..20 {
     var rng = random.new(u64(seed))
-    var pairs = draw_cable(edit rng, 1300)
+    var pairs = draw_cable(edit rng, 1300), taken = Set<Int>()
     for request in draw_requests(edit rng, :standard, pairs) {
-      spliced = model_splice(pairs, request) else continue
+      spliced = model_splice(pairs, edit taken, request) else continue
       if spliced[599] != pairs[599] and spliced[600] != pairs[600] {
         _ = crossing.add(match request {
           :cut(..) => :cut
@@ -1217,6 +1238,24 @@ test "a repair picks the model's spares, and lists its steps in the model's orde
       expect locations.map(location => pick_out(opened, location) - 1) == expected.visited
     }
   })
+}
+
+test "repairs in one splice match the model, whatever happens to their spares" (seed: u32)
+    with scenarios {
+  var rng = random.new(seed)
+  start = draw_crowded_cable(edit rng)
+  requests: List<Request> = List.filled_by(30, _ => if rng.chance(0.5) {
+    :repair(List.filled_by(rng.between(1, 2), _ => {
+      feeder: Int? = if rng.chance(0.3) { rng.between(1, 2) } else { none }
+      first = rng.between(1, if feeder is none { start.size } else { 6 })
+      Report { feeder, first, count: rng.between(1, 3) }
+    }))
+  } else {
+    kind = Kind.all[rng.below(Kind.all.size)]
+    kind.request(rng.between(1, 2), rng.between(1, start.size), 1, rng.between(1, start.size))
+  })
+
+  with_tool(() => check_splices(:standard, start, requests))
 }
 
 test "recounts of scattered lines match the model, among changes of every other kind" (seed: u32)

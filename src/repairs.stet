@@ -84,6 +84,14 @@ pub spec fn is_made(before: Cable, after: Cable, items: [Item]) -> Bool {
   }
 }
 
+// The job has taken the `earlier` one's spares, and each dead pair that a repair then gave a line.
+pub spec fn adds_spares(earlier: Job, job: Job) -> Bool {
+  every pair: Int {
+    is_filled = earlier.after.carried(pair) is :dead and job.after.carried(pair) is :live(_)
+    job.has_taken(pair) == (earlier.has_taken(pair) or is_filled)
+  }
+}
+
 pub spec fn asks_for(step: Step, cable: Cable, items: [Item]) -> Bool {
   match step {
     :move(_, from, to) => needs_move(cable, items, from) and is_spare(cable, items, to)
@@ -359,6 +367,7 @@ spec fn has_tagged(start: Job, job: Job, pairs: [Positive], count: Int) -> Bool 
 fn tag_pairs(edit job: Job, pairs: [Positive]) {
   proved require is_rising(pairs)
   proved require every pair in pairs { pair <= job.after.size and job.after.carried(pair) is :dead }
+  proved require every pair in pairs { not job.has_taken(pair) }
   claim never panics
   claim has_tagged(old job, job, pairs, pairs.size)
 
@@ -378,6 +387,7 @@ pub fn repair(edit job: Job, items: [Item]) {
   claim succeeds == is_allowed(cable, items)
   claim if fails Refusal(reason) { is_stopped_by(reason, cable, items) }
   claim if succeeds { is_made(cable, job.after, items) }
+  claim if succeeds { adds_spares(old job, job) }
   claim if succeeds {
     job.steps.size == start + step_count(cable, items)
       and job.steps[..start] == old job.steps
@@ -396,6 +406,7 @@ pub fn repair(edit job: Job, items: [Item]) {
   if needed > available { fail Refusal.too_few_spares(needed, available) }
 
   move_lines(edit job, list_pairs(groups), choose_spares(marked, groups))
+  job.record_spares(cables.compare(marked, job.after, was: :dead, now: :live))
 
   untagged = cables.compare(job.after, marked, was: :dead, now: :bad)
   prove every pair in 1..=cable.size {
