@@ -1,9 +1,11 @@
 # Notes
 
 ## Open questions about the spec
-- What if a recount gives a line the name of another line in the cable, which keeps its own, as
-  `recount 12,1-5 as 7,1` does in `12,1-5;7,1-5`? The ticket doesn't list that as a refusal, but the
-  label would break rule 2. So it's refused, with exit 1 and "7,1 is already on pair 6".
+- May a repair take as a spare a pair that the same splice has tagged and then cleared? In
+  `7,1-2;DEAD,2`, `'repair 1' 'clear 1' 'repair 2'` does. Read without regard to order, the ticket's
+  "No work list tags a pair that one of its own repairs took as a spare" forbids that. But it also says
+  that spares are picked as before, and lists no such refusal. So it's accepted, and rule 14 is about
+  tags that come later.
 
 ## Rules that must always hold
 1. The runs in a label add up exactly to the cable's size.
@@ -24,6 +26,7 @@
 12. A recount leaves DEAD and BAD pairs as they were.
 13. A color table that breaks a rule under "Colors" in README.md is refused, and never gives me a
     location.
+14. No work list tags a pair after one of its own repairs has taken it as a spare.
 
 ## Other rules that a user would notice
 - A feeder's name is ASCII letters and digits, and can be anything but DEAD or BAD. It's written in

@@ -52,6 +52,7 @@ Changes are made in order. One is refused, and only the reason is printed, if it
 - move or cut a pair that's DEAD or BAD
 - bring in a feeder pair that the cable already has
 - repair a feeder pair that the cable doesn't carry, or more lines than there are spares
+- repair a pair that an earlier repair in the splice took as a spare
 - clear a pair that isn't BAD
 - recount a range that the cable carries none of, or a range as itself
 - recount a line as a feeder pair that's already in the cable, and that keeps its name
@@ -83,6 +84,12 @@ A spare is a pair that's DEAD when the repair begins, that it doesn't name, and 
 3. If it fits nowhere, its lines are placed singly in that way, lowest first, before the next group.
 
 The work list has the moves in that order, and then a tag for each named pair that wasn't BAD yet.
+
+A repair is refused if it names a pair that an earlier repair in the same splice took as a spare,
+directly or by the feeder pair on it, whatever has happened to that pair since. The refusal gives the
+lowest such pair, unless the repair has another fault. A pair that only `move` or `connect` filled can
+be repaired. **A report that's repeated in a later splice can't be noticed,** since a label doesn't
+show which pairs were spares. Giving `repair 12,110` again with the new label tags a good pair.
 
 ## Recounting
     $ ./paircount splice --size 10 '12,103-105;DEAD,1;12,107-110;7,1-2' 'recount 12,101-200 as 14,1'
@@ -134,8 +141,8 @@ answer. These are proved for every cable:
   the colors' names. Nothing checks that a crew can tell `Gray` from `Grey`, or `Red/Blue` from
   `Blue/Red`.
 - A splice is refused exactly when one of its changes would do something in the list under
-  "Splicing". The first such change is blamed, for a reason that's true of the cable as the earlier
-  changes left it.
+  "Splicing". The first such change is blamed, for a reason that's true once the earlier changes
+  have been made.
 - Working out a splice always ends, and can't crash unless memory runs out.
 - A repair is refused for lack of spares only if it has fewer than it has lines to move, however
   they're scattered. The two numbers in that refusal are right.
@@ -145,6 +152,8 @@ answer. These are proved for every cable:
 - A BAD pair stays BAD, and no step touches it, until a change clears it.
 - A repair leaves every pair that it names BAD, and tags no other. It loses no line, moves only those
   on the pairs that it names, and puts them only on spares.
+- No step tags a pair after a repair in the same splice has taken it as a spare. A repair is refused
+  for naming such a pair only if it has no other fault, and the refusal gives the lowest one.
 - A recount leaves every line on its pair, and renames just those in the old range, each to the same
   place in the new range. It leaves DEAD and BAD pairs as they were.
 - The work list takes the changes in turn. It has one step for each line that's cut, connected or
@@ -170,7 +179,7 @@ The tests run all three commands on generated cables of up to 4,200 pairs, with 
 and with other tables, and compare them with a plain model. Their splices cross the edges of bundles
 and super-bundles. A model crew follows each printed work list, and picks out each pair by its
 printed colors. Repairs are also compared with the model step by step, in small, crowded cables.
-Recounts are compared with it in those cables too, mixed with the other changes.
+Recounts, and series of repairs, are compared with it in those cables too, mixed with other changes.
 
 The proofs assume that a recount's two ranges are the same length, and that a color table has 25
 pairs, at least one bundle and no color twice in a section. The program checks those as it runs. It

@@ -84,7 +84,7 @@ spec fn are_live(cable: Cable, pairs: Span) -> Bool {
 
 fn cut(edit job: Job, from: Span) {
   claim job.before == old job.before
-  claim if fails Refusal(reason) { Change.cut(from).is_stopped_by(reason, old job.after) }
+  claim if fails Refusal(reason) { Change.cut(from).is_stopped_by(reason, old job) }
   claim if succeeds { Change.cut(from).adds_steps(old job, job) }
 
   // It's accepted exactly when all of the named pairs are in the cable, and live.
@@ -105,7 +105,7 @@ fn cut(edit job: Job, from: Span) {
 fn connect(edit job: Job, feeder: Text, numbers: Span, to: Positive) {
   claim job.before == old job.before
   claim if fails Refusal(reason) {
-    Change.connect(feeder, numbers, to).is_stopped_by(reason, old job.after)
+    Change.connect(feeder, numbers, to).is_stopped_by(reason, old job)
   }
 
   claim if succeeds { Change.connect(feeder, numbers, to).adds_steps(old job, job) }
@@ -167,7 +167,7 @@ spec fn has_moved(before: Cable, after: Cable, low: Int, high: Int, shift: Int) 
 
 fn move(edit job: Job, from: Span, to: Positive) {
   claim job.before == old job.before
-  claim if fails Refusal(reason) { Change.move(from, to).is_stopped_by(reason, old job.after) }
+  claim if fails Refusal(reason) { Change.move(from, to).is_stopped_by(reason, old job) }
 
   claim if succeeds { Change.move(from, to).adds_steps(old job, job) }
 
@@ -211,8 +211,8 @@ fn move(edit job: Job, from: Span, to: Positive) {
 
 fn clear(edit job: Job, pairs: Span) {
   claim job.before == old job.before
-  claim succeeds == Change.clear(pairs).is_allowed(old job.after)
-  claim if fails Refusal(reason) { Change.clear(pairs).is_stopped_by(reason, old job.after) }
+  claim succeeds == Change.clear(pairs).is_allowed(old job)
+  claim if fails Refusal(reason) { Change.clear(pairs).is_stopped_by(reason, old job) }
   claim if succeeds { Change.clear(pairs).is_made(old job.after, job.after) }
   claim if succeeds { Change.clear(pairs).adds_steps(old job, job) }
 
@@ -284,9 +284,10 @@ spec fn Change.is_made(self, before: Cable, after: Cable) -> Bool {
   }
 }
 
-// Whether a change has to be accepted.
-spec fn Change.is_allowed(self, cable: Cable) -> Bool {
-  if self is :repair(items) { return repairs.is_allowed(cable, items) }
+// Whether a change has to be accepted as the job's next.
+spec fn Change.is_allowed(self, job: Job) -> Bool {
+  cable = job.after
+  if self is :repair(items) { return repairs.is_allowed(job, items) }
   if self is :recount(recount) { return jobs.allows_recount(cable, recount) }
   if self is :move(from, to) and to == from.first { return false }
 
@@ -300,9 +301,10 @@ spec fn Change.is_allowed(self, cable: Cable) -> Bool {
   }
 }
 
-// Whether the reason is true of the cable, and is about a pair or a line that this change names.
-spec fn Change.is_stopped_by(self, reason: Refusal, cable: Cable) -> Bool {
-  if self is :repair(items) { return repairs.is_stopped_by(reason, cable, items) }
+// Whether the reason is true of the job, and is about a pair or a line that this change names.
+spec fn Change.is_stopped_by(self, reason: Refusal, job: Job) -> Bool {
+  cable = job.after
+  if self is :repair(items) { return repairs.is_stopped_by(reason, job, items) }
   if self is :recount(recount) { return reason.stops_recount(cable, recount) }
 
   match reason {
@@ -312,7 +314,8 @@ spec fn Change.is_stopped_by(self, reason: Refusal, cable: Cable) -> Bool {
     :not_bad(pair) => @clears(pair) and pair <= cable.size and cable.carried(pair) is not :bad
     :in_use(pair, line) => @lays_on(pair) and cable.carried(pair) == :live(line)
     :already_carried(pair, line) => @brings_in(line) and cable.carried(pair) == :live(line)
-    :not_carried(_) | :too_few_spares(..) | :none_carried(_) | :same_range => false
+    :not_carried(_) | :too_few_spares(..) | :taken_spare(_) | :none_carried(_) | :same_range =>
+      false
   }
 }
 
@@ -352,8 +355,8 @@ spec fn Change.adds_spares(self, earlier: Job, job: Job) -> Bool {
 
 fn make(edit job: Job, change: Change) {
   claim job.before == old job.before
-  claim succeeds == change.is_allowed(old job.after)
-  claim if fails Refusal(reason) { change.is_stopped_by(reason, old job.after) }
+  claim succeeds == change.is_allowed(old job)
+  claim if fails Refusal(reason) { change.is_stopped_by(reason, old job) }
   claim if succeeds { change.is_made(old job.after, job.after) }
   claim if succeeds { change.adds_steps(old job, job) }
   claim if succeeds { change.adds_spares(old job, job) }
@@ -368,14 +371,14 @@ fn make(edit job: Job, change: Change) {
   }
 }
 
-// Whether the job comes of making these changes in order, and nothing else. Each was allowed on the
-// cable that the last one left, and has its steps in the work list even if a later one undoes it.
+// Whether the job comes of making these changes in order, and nothing else. Each was allowed in the
+// job that the last one left, and has its steps in the work list even if a later one undoes it.
 spec fn leads_to(cable: Cable, changes: [Change], job: Job) -> Bool {
   change = changes.last()
     else return job.after == cable and job.steps.is_empty() and job.taken_spares.is_empty()
   any earlier: Job {
     leads_to(cable, changes[..changes.size - 1], earlier)
-      and change.is_allowed(earlier.after)
+      and change.is_allowed(earlier)
       and change.is_made(earlier.after, job.after)
       and change.adds_steps(earlier, job)
       and change.adds_spares(earlier, job)
@@ -414,8 +417,8 @@ pub fn plan(cable: Cable, changes: [Change]) -> Job {
   claim if fails RefusedChange { index, refusal } {
     index < changes.size and any earlier: Job {
       leads_to(cable, changes[..index], earlier)
-        and not changes[index].is_allowed(earlier.after)
-        and changes[index].is_stopped_by(refusal, earlier.after)
+        and not changes[index].is_allowed(earlier)
+        and changes[index].is_stopped_by(refusal, earlier)
     }
   }
 

@@ -95,6 +95,7 @@ pub type Refusal =
   | already_carried(pair: Positive, line: FeederPair)
   | not_carried(line: FeederPair)
   | too_few_spares(needed: Int, available: Int)
+  | taken_spare(pair: Positive)
   | none_carried(lines: FeederRange)
   | same_range
 
@@ -112,6 +113,8 @@ pub Refusal is Shown {
         noun = if needed == 1 { "spare" } else { "spares" }
         "the repair needs {needed} {noun}, but has {available}"
       }
+      :taken_spare(pair) =>
+        "an earlier repair took pair {pair} as a spare, so name all of the damage in one repair"
       :none_carried(lines) => "this cable doesn't carry any of {labels.format_range(lines)}"
       :same_range => "the old and new ranges are the same"
     }

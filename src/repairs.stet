@@ -54,11 +54,11 @@ pub spec fn step_count(cable: Cable, items: [Item]) -> Int {
 }
 
 // It's enough to have a spare for each line, however they're scattered.
-pub spec fn is_allowed(cable: Cable, items: [Item]) -> Bool {
+spec fn is_possible(cable: Cable, items: [Item]) -> Bool {
   items.all(item => item.is_in(cable)) and move_count(cable, items) <= spare_count(cable, items)
 }
 
-pub spec fn is_stopped_by(reason: Refusal, cable: Cable, items: [Item]) -> Bool {
+spec fn is_ruled_out_by(reason: Refusal, cable: Cable, items: [Item]) -> Bool {
   match reason {
     :past_the_end(size) =>
       size == cable.size and items.any(item => item is :pairs(pairs) and pairs.last > size)
@@ -69,6 +69,22 @@ pub spec fn is_stopped_by(reason: Refusal, cable: Cable, items: [Item]) -> Bool 
       and available == spare_count(cable, items)
     else => false
   }
+}
+
+spec fn names_taken_spare(job: Job, items: [Item], pair: Int) -> Bool {
+  job.has_taken(pair) and names(items, pair, job.after.carried(pair))
+}
+
+pub spec fn is_allowed(job: Job, items: [Item]) -> Bool {
+  is_possible(job.after, items) and every pair: Int { not names_taken_spare(job, items, pair) }
+}
+
+// A taken spare is only the reason if there's no other, and then it's the lowest that's named.
+pub spec fn is_stopped_by(reason: Refusal, job: Job, items: [Item]) -> Bool {
+  :taken_spare(lowest) = reason else return is_ruled_out_by(reason, job.after, items)
+  is_possible(job.after, items)
+    and names_taken_spare(job, items, lowest)
+    and every pair in 1..lowest { not names_taken_spare(job, items, pair) }
 }
 
 // Every named pair is bad, and of the others only spares have changed. No line is lost or gained.
@@ -158,7 +174,7 @@ spec fn is_marked(marked: Cable, cable: Cable, items: [Item]) -> Bool {
 // Returns the cable with every named pair bad, so its dead pairs are the repair's spares.
 fn with_damage(cable: Cable, items: [Item]) -> Cable {
   claim succeeds == items.all(item => item.is_in(cable))
-  claim if fails Refusal(reason) { is_stopped_by(reason, cable, items) }
+  claim if fails Refusal(reason) { is_ruled_out_by(reason, cable, items) }
   claim if succeeds { is_marked(result, cable, items) }
 
   var marked = cable
@@ -384,8 +400,8 @@ pub fn repair(edit job: Job, items: [Item]) {
   spec start = (old job.steps).size
   claim never panics
   claim job.before == old job.before
-  claim succeeds == is_allowed(cable, items)
-  claim if fails Refusal(reason) { is_stopped_by(reason, cable, items) }
+  claim succeeds == is_allowed(old job, items)
+  claim if fails Refusal(reason) { is_stopped_by(reason, old job, items) }
   claim if succeeds { is_made(cable, job.after, items) }
   claim if succeeds { adds_spares(old job, job) }
   claim if succeeds {
@@ -404,6 +420,10 @@ pub fn repair(edit job: Job, items: [Item]) {
   prove available == spare_count(cable, items)
   prove available == dead_count(marked)
   if needed > available { fail Refusal.too_few_spares(needed, available) }
+
+  // An earlier repair's spare is never bad, but it's dead again if its line was moved or cut.
+  damaged = groups + cables.compare(job.after, marked, was: :dead, now: :bad)
+  if runs.lowest_shared(damaged, job.taken_spares) is some(pair) { fail Refusal.taken_spare(pair) }
 
   move_lines(edit job, list_pairs(groups), choose_spares(marked, groups))
   job.record_spares(cables.compare(marked, job.after, was: :dead, now: :live))

@@ -32,6 +32,26 @@ pub spec fn are_in_order(spans: [Span]) -> Bool {
   }
 }
 
+// Returns the lowest number that both lists of spans cover. They needn't be in order.
+pub fn lowest_shared(ours: [Span], theirs: [Span]) -> Positive? {
+  claim if result is some(lowest) { covers(ours, lowest) and covers(theirs, lowest) }
+  claim every number: Int {
+    if covers(ours, number) and covers(theirs, number) {
+      result is some(lowest) and lowest <= number
+    }
+  }
+
+  var found: Positive? = none
+  for span in ours {
+    for other in theirs {
+      first = max(span.first, other.first)
+      if first <= min(span.last, other.last) { found = min(first, found else first) }
+    }
+  }
+
+  found
+}
+
 pub spec fn Content.kind(self) -> Kind {
   match self {
     :dead => :dead

@@ -27,6 +27,12 @@ repaired=$(awk 'BEGIN { for (n = 1; n <= 1400; n++) printf ";1,%d-%d;2,%d-%d", n
 "$PROGRAM" splice --size 4200 "1,1-1400$label" 'repair 1-1400' > out
 test "$(sed -n 2p out)" = "New label: BAD,1400$repaired"
 
+# Each of these repairs is checked against all of the earlier ones' spares.
+set --
+for n in $(seq 2100); do set -- "$@" "repair $n"; done
+"$PROGRAM" splice --size 4200 '1,1-2100;DEAD,2100' "$@" > out
+test "$(sed -n 2p out)" = 'New label: BAD,2100;1,1-2100'
+
 # A recount takes a run at a time, however many pairs it has.
 largest=9223372036854775807
 "$PROGRAM" splice --size $largest "1,1-$largest" "recount 1,2-$largest as 2,1" > out
