@@ -212,7 +212,7 @@ pub fn Job.record_spares(edit self, taken: [Span]) {
     @has_taken(pair) == ((old self).has_taken(pair) or covers(taken, pair))
   }
 
-  @taken_spares.extend(taken)
+  for span in taken { runs.add_span(edit @taken_spares, span) }
 }
 
 pub fn Job.tag(edit self, at: Positive) {

@@ -32,6 +32,18 @@ pub spec fn are_in_order(spans: [Span]) -> Bool {
   }
 }
 
+// Adds a span to a list in no order. It joins one that it touches, which keeps the list short.
+pub fn add_span(edit spans: List<Span>, span: Span) {
+  claim every number: Int {
+    covers(spans, number) == (covers(old spans, number) or span.has(number))
+  }
+
+  at = spans.find_last_where(
+    other => max(span.first, other.first) - 1 <= min(span.last, other.last)
+  ) else return spans.push(span)
+  spans[at] = Span { first: min(span.first, spans[at].first), last: max(span.last, spans[at].last) }
+}
+
 // Returns the lowest number that both lists of spans cover. They needn't be in order.
 pub fn lowest_shared(ours: [Span], theirs: [Span]) -> Positive? {
   claim if result is some(lowest) { covers(ours, lowest) and covers(theirs, lowest) }
