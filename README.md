@@ -76,6 +76,10 @@ Changes are made in order. One is refused, and only the reason is printed, if it
 and it may take any DEAD one. So if an old label shows damage as DEAD, name those pairs too, as pair
 51 is named above. Name all of the damage in one repair, since it can't see what a later one names.
 
+**An item with a comma is always a feeder pair.** In the cable above, `repair 7,12` tags pair 87, which
+carries pair 12 of feeder 7. For the cable's pairs 7 and 12, write `repair 7 12`. For its pair 1200,
+write `repair 1200`, since `1,200` is pair 200 of feeder 1.
+
 A spare is a pair that's DEAD when the repair begins, that it doesn't name, and that it hasn't used.
 1. Named lines on neighboring pairs that continue one feeder's numbering form a group, and so does a
    lone line. Groups are placed one at a time, lowest pair first.

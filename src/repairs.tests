@@ -42,6 +42,13 @@ test "a feeder's range may be scattered over the cable, and overlap other items"
     == "BAD,2;7,5-5;8,2-2;7,1-1;BAD,1;7,3-4;7,2-2"
 }
 
+test "a comma names a feeder pair, and a space names two of the cable's pairs" {
+  label = "12,101-150;DEAD,25;7,1-25"
+  expect repaired(100, label, "7,12") == "12,101-150;DEAD,24;7,12-12;7,1-11;BAD,1;7,13-25"
+  expect repaired(100, label, "7 12")
+    == "12,101-106;BAD,1;12,108-111;BAD,1;12,113-150;12,107-107;12,112-112;DEAD,23;7,1-25"
+}
+
 test "the cable has to carry every pair of a feeder's range" {
   (items, number) = each(("7,1-5", 3), ("7,4-{largest}", 6), ("7,{largest}", largest))
   expect repaired(6, "7,1-2;8,3;7,4-5;DEAD,1", items) fails Refusal.not_carried(FeederPair {
