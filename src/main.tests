@@ -698,6 +698,23 @@ test "a table with one super-bundle color will do for a cable that has more" wit
   })
 }
 
+test "help lists the options and the commands" with scenarios {
+  asking = each("--help", "-h", "help")
+  with_tool(() => {
+    expect run_command(asking) == printed("""
+      usage: paircount [options] COMMAND
+      Decodes and rewrites a telephone cable's count label, such as '12,101-150;DEAD,25;7,1-25'.
+        -s, --size PAIRS        how many pairs the cable has (at least 1) (required)
+        -c, --colors FILE       a color table to use in place of the standard 25-pair code
+        find LABEL FEEDER-PAIR  say where a feeder pair, such as 12,117, is
+        show LABEL              list every pair's colors and what it carries
+        splice LABEL CHANGE...  write the new label and work list for 'move 10-12 to 51', 'cut 9', 'connect 7,26-28 to 60',
+                                'repair 10-12 40 7,3-4', 'clear 10-12' or 'recount 12,101-150 as 14,1-50'
+        -h, --help
+      """)
+  })
+}
+
 test "a reader that goes away ends the tool with 141" with scenarios {
   with_tool(() => {
     process = start_command("show {spec_cable}")

@@ -40,4 +40,6 @@ if [ -c /dev/full ]; then
   to_full_disk() { "$@" > /dev/full; }
   expect_exit 3 to_full_disk "$PROGRAM" splice --size 100 "$label" 'cut 1'
   expect_text err 'the output is incomplete'
+  expect_exit 3 to_full_disk "$PROGRAM" --help
+  expect_text err 'the output is incomplete'
 fi
