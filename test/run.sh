@@ -35,11 +35,24 @@ largest=9223372036854775807
 expect_exit 0 "$PROGRAM" find --size $largest "7,1-$largest" "7,$largest"
 expect_text out "is on pair $largest:"
 
-# A work list that couldn't be written mustn't look like a success. Some systems lack this device.
-if [ -c /dev/full ]; then
-  to_full_disk() { "$@" > /dev/full; }
-  expect_exit 3 to_full_disk "$PROGRAM" splice --size 100 "$label" 'cut 1'
-  expect_text err 'the output is incomplete'
-  expect_exit 3 to_full_disk "$PROGRAM" --help
-  expect_text err 'the output is incomplete'
-fi
+to_full_disk() { "$@" > /dev/full; }
+to_closed_stream() { "$@" >&-; }
+
+# Runs the program with nowhere to write its output. Some systems lack /dev/full.
+expect_lost_output() {
+  for way in to_full_disk to_closed_stream; do
+    if [ $way = to_full_disk ] && [ ! -c /dev/full ]; then continue; fi
+    expect_exit 3 $way "$PROGRAM" "$@"
+    expect_text err 'the output is incomplete'
+  done
+}
+
+# Every command line that prints has to report it if that was lost.
+expect_lost_output find --size 100 "$label" 12,117
+expect_lost_output show --size 100 "$label"
+expect_lost_output splice --size 100 "$label" 'cut 1'
+for command in '' find show splice; do
+  expect_lost_output $command --help
+  expect_lost_output $command --size 100 -h
+  expect_lost_output help $command
+done
