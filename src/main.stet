@@ -97,12 +97,25 @@ fn report(trouble: Trouble, message: Str) -> u8 {
   io.report(trouble.exit_code, "paircount: {system.unquoted_line(message)}")
 }
 
+fn report_lost_output(reason: io.Error) -> u8 {
+  report(:lost_output, "the output is incomplete: {reason}")
+}
+
 fn main() -> u8 {
-  options = cli.read<Options>("paircount") catch e { return cli.report(e) }
+  // If cli printed the help, losing it would exit with 101.
+  options = cli.read<Options>("paircount", prints_help: false) catch e {
+    if e.reason is not :help { return cli.report(e) }
+    io.with_stdout(add => for line in e.help { add("{line}\n") }) catch reason {
+      return report_lost_output(reason)
+    }
+
+    return 0
+  }
+
   io.with_stdout(add => run(options, line => add("{line}\n"))) catch e {
     return match e {
       Failure(failure) => report(failure.trouble, failure.message)
-      io.Error(reason) => report(:lost_output, "the output is incomplete: {reason}")
+      io.Error(reason) => report_lost_output(reason)
     }
   }
 
