@@ -141,6 +141,8 @@ answer. These are proved for every cable:
 - Looking up a feeder pair gives the pair that carries it, and finds nothing only if none does.
 - A pair gets the super-bundle, bundle and wire colors that the table lists for its position. It has
   a super-bundle exactly when the cable has more bundles than the table has bundle colors.
+- A table is found too short exactly when it has no super-bundle color, and fewer bundle colors than
+  the cable has bundles. No command gives a location from such a table.
 - No two pairs in a cable get the same super-bundle, bundle colors and wire colors. This goes only by
   the colors' names. Nothing checks that a crew can tell `Gray` from `Grey`, or `Red/Blue` from
   `Blue/Red`.
@@ -169,7 +171,8 @@ answer. These are proved for every cable:
 
 These are only tested:
 - Reading labels, changes and color tables. That includes seeing that `07` and `7` are one feeder,
-  and that `Red/Blue` and `red / blue` are one color, even with invisible characters in them.
+  and that `Red/Blue` and `red / blue` are one color, even with invisible characters in them. It also
+  includes refusing a color that's a section's name, or that doesn't begin with a letter or a digit.
 - Refusing a change whose two ranges differ in length, that has DEAD or BAD as a feeder, or that
   recounts to too large a number.
 - The reason that's given when a label is refused.
