@@ -273,8 +273,8 @@ pub fn Job.recount(edit self, recount: Recount) {
     }
   }
 
-  // Rules 11 and 12 of NOTES.md, without relying on `renamed`. No pair gains or loses a line or
-  // damage, and only a line in the old range gets another name, which is in the new range.
+  // This doesn't rely on `renamed`. No pair gains or loses a line or damage, and only a line in the
+  // old range gets another name, which is in the new range.
   claim every pair: Int {
     (had, now) = ((old @after).carried(pair), @after.carried(pair))
     if succeeds and had is :live(line) and recount.from.has(line) {

@@ -157,7 +157,7 @@ pub fn Run.shared_with(self, other: Run) -> FeederPair? {
   FeederPair { feeder, number }
 }
 
-// Rule 3 of NOTES.md.
+// Neighbors merge only if both are dead, both are bad or they continue one feeder's numbering.
 pub spec fn may_merge(earlier: Run, later: Run) -> Bool {
   match (earlier, later) {
     (:dead(_), :dead(_)) | (:bad(_), :bad(_)) => true
