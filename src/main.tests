@@ -41,6 +41,14 @@ test "find names the super-bundle in a cable of more than 600 pairs" with scenar
   })
 }
 
+test "find counts past dead pairs, and knows a feeder's name in any case" with scenarios {
+  with_tool(() => {
+    wraps = "super-bundle 6 (color not in the table), bundle 121 (White/Blue)"
+    expect run_command("find --size 3600 '5,1-1200;DEAD,1799;PG9,1-601' pg9,2")
+      == printed("PG9,2 is on pair 3001: {wraps}, wires White/Blue")
+  })
+}
+
 test "find takes just one live pair" with scenarios {
   wanted = each("12", "12,0", "12,101-102", "DEAD,1", "BAD,1")
   with_tool(() => {
@@ -107,6 +115,29 @@ test "splice writes the new label and a pair-by-pair work list" with scenarios {
         4. Connect 8,1
              to   pair 75: bundle 3 (White/Green), wires Violet/Slate
         """)
+  })
+}
+
+test "lines that move up into their own span go highest first, and free a pair" with scenarios {
+  with_tool(() => {
+    wanted = "'move 1-3 to 2-4' 'connect 07,1 to 1'"
+    expect run_command("splice --size 5 '7,2-4;DEAD,2' {wanted}") == printed("""
+      Old label: 7,2-4;DEAD,2
+      New label: 7,1-4;DEAD,1
+
+      Work list, in order:
+      1. Move 7,4
+           from pair 3: bundle 1 (White/Blue), wires White/Green
+           to   pair 4: bundle 1 (White/Blue), wires White/Brown
+      2. Move 7,3
+           from pair 2: bundle 1 (White/Blue), wires White/Orange
+           to   pair 3: bundle 1 (White/Blue), wires White/Green
+      3. Move 7,2
+           from pair 1: bundle 1 (White/Blue), wires White/Blue
+           to   pair 2: bundle 1 (White/Blue), wires White/Orange
+      4. Connect 7,1
+           to   pair 1: bundle 1 (White/Blue), wires White/Blue
+      """)
   })
 }
 
@@ -314,6 +345,48 @@ test "a repair finds a line where the earlier changes left it" with scenarios {
   })
 }
 
+test "a repair may take a pair that was just cut as a spare" with scenarios {
+  with_tool(() => {
+    expect run_command("splice {spec_cable} 'cut 10' 'repair 11'") == printed("""
+      Old label: 12,101-150;DEAD,25;7,1-25
+      New label: 12,101-109;12,111-111;BAD,1;12,112-150;DEAD,25;7,1-25
+
+      Work list, in order:
+      1. Cut 12,110 dead
+           from pair 10: bundle 1 (White/Blue), wires Red/Slate
+      2. Move 12,111
+           from pair 11: bundle 1 (White/Blue), wires Black/Blue
+           to   pair 10: bundle 1 (White/Blue), wires Red/Slate
+      3. Tag as damaged
+           at   pair 11: bundle 1 (White/Blue), wires Black/Blue
+      """)
+  })
+}
+
+test "a repair may take a pair that was tagged and then cleared as a spare" with scenarios {
+  with_tool(() => {
+    wanted = "'repair 1' 'clear 1' 'repair 2'"
+    expect run_command("splice --size 4 '7,1-2;DEAD,2' {wanted}") == printed("""
+      Old label: 7,1-2;DEAD,2
+      New label: 7,2-2;BAD,1;7,1-1;DEAD,1
+
+      Work list, in order:
+      1. Move 7,1
+           from pair 1: bundle 1 (White/Blue), wires White/Blue
+           to   pair 3: bundle 1 (White/Blue), wires White/Green
+      2. Tag as damaged
+           at   pair 1: bundle 1 (White/Blue), wires White/Blue
+      3. Remove the damage tag
+           at   pair 1: bundle 1 (White/Blue), wires White/Blue
+      4. Move 7,2
+           from pair 2: bundle 1 (White/Blue), wires White/Orange
+           to   pair 1: bundle 1 (White/Blue), wires White/Blue
+      5. Tag as damaged
+           at   pair 2: bundle 1 (White/Blue), wires White/Orange
+      """)
+  })
+}
+
 test "a repair of pairs that are BAD already has no steps" with scenarios {
   with_tool(() => {
     expect run_command("splice --size 3 '7,1;BAD,2' 'repair 2-3'")
@@ -451,6 +524,20 @@ test "recounts may stay on one feeder, and their runs merge" with scenarios {
   })
 }
 
+test "a recount whose ranges overlap shifts the numbers again if it's repeated" with scenarios {
+  with_tool(() => {
+    recount = "'recount 7,1-100 as 7,26'"
+    expect run_command("splice --size 25 7,1-25 {recount} {recount}") == printed("""
+      Old label: 7,1-25
+      New label: 7,51-75
+
+      Work list, in order:
+      1. Recount 7,1-100 as 7,26-125
+      2. Recount 7,1-100 as 7,26-125
+      """)
+  })
+}
+
 test "later changes know recounted lines by their new names" with scenarios {
   with_tool(() => {
     wanted = "'cut 50' 'recount 12,101-150 as 14,1' 'repair 14,10'"
@@ -518,7 +605,11 @@ test "a label that breaks a rule is refused" with scenarios {
   with_tool(() => {
     expect run_command("show --size 100 12,101-150")
       == failed(2, "the label's runs add up to 50, but the cable's size is 100")
+    expect run_command("show --size 101 '12,101-150;DEAD,25;7,1-25'")
+      == failed(2, "the label's runs add up to 100, but the cable's size is 101")
     expect run_command("find --size 10 '7,1-5;7,5-9' 7,1")
+      == failed(2, "the label has feeder pair 7,5 twice")
+    expect run_command("find --size 10 '7,1-5;DEAD,1;07,5-8' 7,1")
       == failed(2, "the label has feeder pair 7,5 twice")
     expect run_command("show --size 10 '7,1-5;DEAD'") == failed(
       2,
