@@ -1,6 +1,9 @@
 // These tests run the real main on a simulated machine.
 import random
-import server/scenarios { CommandResult, run_command, start_command, write_file }
+import server/scenarios { CommandResult, run_command, start_command }
+import ./testing/tables {
+  section, shades, standard_bundles, standard_super_bundles, standard_wires, write_table,
+}
 
 const spec_cable = "--size 100 '12,101-150;DEAD,25;7,1-25'"
 
@@ -622,12 +625,14 @@ test "a label that breaks a rule is refused" with scenarios {
 
 test "--colors names another color table" with scenarios {
   with_tool(() => {
-    pairs = List.filled_by(25, i => "shade {i + 1}\n").join("")
-    write_file("mine", "[pairs]\n{pairs}[bundles]\nBlue\nOrange\nGreen\nBrown\n")
+    write_table([
+      section("pairs", shades),
+      section("bundles", ["Blue", "Orange", "Green", "Brown"]),
+    ])
     expect run_command("find --colors mine {spec_cable} 7,2")
       == printed("7,2 is on pair 77: bundle 4 (Brown), wires shade 2")
 
-    write_file("short", "[pairs]\nBlue\n")
+    write_table([section("pairs", ["Blue"])], file: "short")
     expect run_command("show --colors short {spec_cable}")
       == failed(2, "short: [pairs] needs 25 lines, but has 1")
     expect run_command("show --colors absent {spec_cable}")
@@ -637,17 +642,15 @@ test "--colors names another color table" with scenarios {
 
 // Two bundles fill a super-bundle here, and only the first two super-bundles have colors. The first
 // pair's name is the widest, and has more bytes than columns.
-fn write_own_table() {
-  pairs = List.filled_by(24, i => "shade {i + 2}\n").join("")
-  write_file(
-    "mine",
-    "[pairs]\nGrün/Weiß\n{pairs}[bundles]\nRot\nBlau\n[super-bundles]\nGold\nSilber\n",
-  )
-}
+const own_table: List<Text> = [
+  section("pairs", ["Grün/Weiß"] + shades[1..]),
+  section("bundles", ["Rot", "Blau"]),
+  section("super-bundles", ["Gold", "Silber"]),
+]
 
 test "show uses the user's own colors, and lines them up" with scenarios {
   with_tool(() => {
-    write_own_table()
+    write_table(own_table)
     outcome = run_command("show --colors mine --size 101 '7,1-50;DEAD,50;8,1'")
     expect (outcome.exit_code, outcome.stderr) == (0, "")
 
@@ -677,7 +680,7 @@ test "show uses the user's own colors, and lines them up" with scenarios {
 
 test "splice uses the user's own colors in every kind of step" with scenarios {
   with_tool(() => {
-    write_own_table()
+    write_table(own_table)
     wanted = "'move 25-26 to 100' 'cut 1' 'connect 8,1 to 52'"
     expect run_command("splice --colors mine --size 101 '7,1-50;DEAD,51' {wanted}") == printed("""
       Old label: 7,1-50;DEAD,51
@@ -700,9 +703,8 @@ test "splice uses the user's own colors in every kind of step" with scenarios {
 
 test "no command falls back on the built-in colors when a table has a mistake" with scenarios {
   command = each("find {spec_cable} 7,1", "show {spec_cable}", "splice {spec_cable} 'cut 1'")
-  pairs = List.filled_by(25, i => "shade {i + 1}\n").join("")
   (text, mistake) = each(
-    ("[pairs]\n{pairs}", "[bundles] needs at least one line"),
+    (section("pairs", shades), "[bundles] needs at least one line"),
     ("Blue\n", "line 1: expected [pairs], [bundles] or [super-bundles]"),
     ("# Ours\r[pairs]\r", "line 1: a comment has to end with LF or CR LF"),
     ("[pairs]\nRed\tBlue\n", "line 2: a color can't have a tab or another control character"),
@@ -711,32 +713,30 @@ test "no command falls back on the built-in colors when a table has a mistake" w
   )
 
   with_tool(() => {
-    write_file("mine", text)
+    write_table([text])
     expect run_command("{command} --colors mine") == failed(2, "mine: {mistake}")
   })
 }
 
 test "a table can be joined from files that each begin with a byte-order mark" with scenarios {
-  pairs = List.filled_by(25, i => "shade {i + 1}\n").join("")
   opening = each("", "\n", "# The outer wraps\n")
-  files = ["[pairs]\n{pairs}[bundles]\nBlue\nOrange\n", "{opening}[super-bundles]\nWhite\nRed\n"]
+  files = [
+    section("pairs", shades) + section("bundles", ["Blue", "Orange"]),
+    opening + section("super-bundles", ["White", "Red"]),
+  ]
+
   with_tool(() => {
-    write_file("mine", files.map(file => "\u{feff}{file}").join(""))
+    write_table(files.map(file => "\u{feff}{file}"))
     expect run_command("find --colors mine {spec_cable} 7,1")
       == printed("7,1 is on pair 76: super-bundle 2 (Red), bundle 4 (Orange), wires shade 1")
   })
 }
 
-// Saves a table whose first 26 lines are the standard [pairs].
-fn write_table_with(wraps: Str) {
-  write_file("mine", "[pairs]\n{Scheme.standard.palette().wires.join("\n")}\n{wraps}")
-}
-
-fn standard_bundles(count: Size) -> Text { Scheme.standard.palette().bundles[..count].join("\n") }
+const standard_pairs = section("pairs", standard_wires)  // This takes 26 lines.
 
 test "a stray line in a table doesn't shift the bundles' colors" with scenarios {
   with_tool(() => {
-    write_table_with("[bundles]\n; binder colors\n{standard_bundles(4)}\n")
+    write_table([standard_pairs, section("bundles", ["; binder colors"] + standard_bundles[..4])])
     expect run_command("find {spec_cable} 12,130 --colors mine")
       == failed(2, "mine: line 28: a color has to begin with a letter or a digit")
   })
@@ -744,7 +744,11 @@ test "a stray line in a table doesn't shift the bundles' colors" with scenarios 
 
 test "a heading that has lost its brackets isn't a color" with scenarios {
   with_tool(() => {
-    write_table_with("[bundles]\n{standard_bundles(4)}\n Super-Bundles\nWhite\n")
+    write_table([
+      standard_pairs,
+      section("bundles", standard_bundles[..4]),
+      " Super-Bundles\nWhite\n",
+    ])
     expect run_command("show {spec_cable} --colors mine")
       == failed(2, "mine: line 32: a section's name needs its brackets, and can't be a color")
   })
@@ -752,7 +756,7 @@ test "a heading that has lost its brackets isn't a color" with scenarios {
 
 test "a color may be in any script, or begin with a digit" with scenarios {
   with_tool(() => {
-    write_table_with("[bundles]\n\u{200b}White\n白\n3 stripes\nÉcru\n")
+    write_table([standard_pairs, section("bundles", ["\u{200b}White", "白", "3 stripes", "Écru"])])
     expect run_command("find {spec_cable} 7,25 --colors mine")
       == printed("7,25 is on pair 100: bundle 4 (Écru), wires Violet/Slate")
   })
@@ -766,7 +770,7 @@ fn too_few_colors(bundles: Int, listed: Int) -> CommandResult {
 test "a table that's cut short doesn't start its bundles' colors again" with scenarios {
   (size, pair, bundles) = each((600, 300, 24), (251, 1, 11))
   with_tool(() => {
-    write_table_with("[bundles]\n{standard_bundles(10)}\n")
+    write_table([standard_pairs, section("bundles", standard_bundles[..10])])
     expect run_command("find --size {size} 1,1-{size} 1,{pair} --colors mine")
       == too_few_colors(bundles, 10)
   })
@@ -774,7 +778,7 @@ test "a table that's cut short doesn't start its bundles' colors again" with sce
 
 test "a size that doesn't match the label isn't blamed on the table" with scenarios {
   with_tool(() => {
-    write_table_with("[bundles]\n{standard_bundles(4)}\n")
+    write_table([standard_pairs, section("bundles", standard_bundles[..4])])
     expect run_command("show --size 1000 1,1-100 --colors mine")
       == failed(2, "the label's runs add up to 100, but the cable's size is 1000")
   })
@@ -782,7 +786,11 @@ test "a size that doesn't match the label isn't blamed on the table" with scenar
 
 test "a table with one super-bundle color will do for a cable that has more" with scenarios {
   with_tool(() => {
-    write_table_with("[bundles]\nBlue\nOrange\n[super-bundles]\nWhite\n")
+    write_table([
+      standard_pairs,
+      section("bundles", ["Blue", "Orange"]),
+      section("super-bundles", ["White"]),
+    ])
     wraps = "super-bundle 2 (color not in the table), bundle 4 (Orange)"
     expect run_command("find {spec_cable} 7,1 --colors mine")
       == printed("7,1 is on pair 76: {wraps}, wires White/Blue")
@@ -1013,16 +1021,17 @@ type Palette { wires: List<Text>, bundles: List<Text>, super_bundles: List<Text>
 fn Scheme.palette(self) -> Palette {
   if self is :own(bundle_colors, super_bundle_colors) {
     return Palette {
-      wires: List.filled_by(25, at => "shade {at + 1}"),
+      wires: shades,
       bundles: "Blue Orange Green Brown".words().map(word => "{word}")[..bundle_colors],
       super_bundles: "Gold Silver Blue".words().map(word => "{word}")[..super_bundle_colors],
     }
   }
 
-  tips: List<Text> = ["White", "Red", "Black", "Yellow", "Violet"]
-  rings = ["Blue", "Orange", "Green", "Brown", "Slate"]
-  wires = tips.flat_map(tip => rings.map(ring => "{tip}/{ring}"))
-  Palette { wires, bundles: wires[..24], super_bundles: tips }
+  Palette {
+    wires: standard_wires,
+    bundles: standard_bundles,
+    super_bundles: standard_super_bundles,
+  }
 }
 
 fn Scheme.runs_out(self, size: Int) -> Bool {
@@ -1040,17 +1049,11 @@ fn Scheme.set_up(self, size: Int) -> Text {
   if self is :standard { return "--size {size}" }
 
   Palette { wires, bundles, super_bundles } = @palette()
-  write_file(
-    "mine",
-    """
-      [pairs]
-      {wires.join("\n")}
-      [bundles]
-      {bundles.join("\n")}
-      [super-bundles]
-      {super_bundles.join("\n")}
-      """,
-  )
+  write_table([
+    section("pairs", wires),
+    section("bundles", bundles),
+    section("super-bundles", super_bundles),
+  ])
   "--size {size} --colors mine"
 }
 
