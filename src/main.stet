@@ -101,7 +101,7 @@ fn report_lost_output(reason: io.Error) -> u8 {
   report(:lost_output, "the output is incomplete: {reason}")
 }
 
-fn main() -> u8 {
+pub fn main() -> u8 {
   // If cli printed the help, losing it would exit with 101.
   options = cli.read<Options>("paircount", prints_help: false) catch e {
     if e.reason is not :help { return cli.report(e) }

@@ -4,16 +4,7 @@ import server/scenarios { CommandResult, run_command, start_command }
 import ./testing/tables {
   section, shades, standard_bundles, standard_super_bundles, standard_wires, write_table,
 }
-
-const spec_cable = "--size 100 '12,101-150;DEAD,25;7,1-25'"
-
-fn with_tool(scene: fn()) { scenarios.run(main, autostart: false, scene) }
-
-fn printed(lines: Str) -> CommandResult { CommandResult { stdout: "{lines}\n" } }
-
-fn failed(exit_code: u8, message: Str) -> CommandResult {
-  CommandResult { exit_code, stderr: "paircount: {message}\n" }
-}
+import ./testing/tool { failed, printed, spare_refusal, spec_cable, too_few_colors, with_tool }
 
 test "find says which bundle and colors carry a feeder pair" with scenarios {
   with_tool(() => {
@@ -413,12 +404,6 @@ test "a later change can't use a pair that a repair has tagged" with scenarios {
   })
 }
 
-fn spare_refusal(change_number: Int, change: Str, pair: Int) -> CommandResult {
-  blamed = "change {change_number}, \"{change}\""
-  advice = "name all of the damage in one repair"
-  failed(1, "{blamed}: an earlier repair took pair {pair} as a spare, so {advice}")
-}
-
 test "a repair can't name a pair that an earlier one took as a spare" with scenarios {
   (earlier, number, later) = each(
     ("'repair 12,110'", 2, "repair 12,109-111"),
@@ -760,11 +745,6 @@ test "a color may be in any script, or begin with a digit" with scenarios {
     expect run_command("find {spec_cable} 7,25 --colors mine")
       == printed("7,25 is on pair 100: bundle 4 (Écru), wires Violet/Slate")
   })
-}
-
-fn too_few_colors(bundles: Int, listed: Int) -> CommandResult {
-  counts = "the cable has {bundles} bundles, but the table has colors for only {listed}"
-  failed(2, "{counts}, so it needs more [bundles] or some [super-bundles]")
 }
 
 test "a table that's cut short doesn't start its bundles' colors again" with scenarios {
