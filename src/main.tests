@@ -1,6 +1,7 @@
 // These tests run the real main on a simulated machine.
 import random
 import server/scenarios { CommandResult, run_command, start_command }
+import ./testing/model { Line, Pair, Pairs, Report, Request }
 import ./testing/tables {
   section, shades, standard_bundles, standard_super_bundles, standard_wires, write_table,
 }
@@ -802,196 +803,6 @@ test "a reader that goes away ends the tool with 141" with scenarios {
   })
 }
 
-// What follows is a model of the spec, which calls none of the program's code. A cable is a plain
-// list of what each pair carries, and a change lifts all of its lines before it lays any down.
-type Line { feeder: Int, number: Int }
-type Pair = dead | bad | live(Line)
-type Pairs = List<Pair>
-
-type Request =
-  | cut(first: Int, count: Int)
-  | connect(feeder: Int, first: Int, count: Int, to: Int)
-  | move(first: Int, count: Int, to: Int)
-  | repair(reported: List<Report>)
-  | clear(first: Int, count: Int)
-  | recount(first: Line, count: Int, to: Line)
-
-// Damage to a feeder's pairs, or to the cable's own if it has no feeder.
-type Report { feeder: Int?, first: Int, count: Int }
-
-fn Report.written(self) -> Text {
-  numbers = "{@first}-{@first + @count - 1}"
-  if @feeder is some(feeder) { "{feeder},{numbers}" } else { numbers }
-}
-
-fn Request.written(self) -> Text {
-  match self {
-    :cut(first, count) => "'cut {first}-{first + count - 1}'"
-    :connect(feeder, first, count, to) => "'connect {feeder},{first}-{first + count - 1} to {to}'"
-    :move(first, count, to) => "'move {first}-{first + count - 1} to {to}'"
-    :repair(reported) => "'repair {reported.map(damage => damage.written()).join(" ")}'"
-    :clear(first, count) => "'clear {first}-{first + count - 1}'"
-    :recount(Line { feeder, number }, count, to) =>
-      "'recount {feeder},{number}-{number + count - 1} as {to.feeder},{to.number}'"
-  }
-}
-
-fn model_lift(edit pairs: Pairs, first: Int, count: Int) -> List<Line>? {
-  var lines = List<Line>()
-  for pair in first..first + count {
-    if pair > pairs.size { return none }
-    :live(line) = replace(edit pairs[pair - 1], :dead) else return none
-    lines.push(line)
-  }
-
-  lines
-}
-
-fn model_lay(take pairs: Pairs, lines: [Line], to: Int) -> Pairs? {
-  for at, line in lines {
-    if to + at > pairs.size or pairs[to + at - 1] is not :dead { return none }
-    if pairs.has(:live(line)) { return none }
-    pairs[to + at - 1] = :live(line)
-  }
-
-  pairs
-}
-
-// Returns the indexes of the damaged pairs, lowest first.
-fn model_damage(pairs: Pairs, reported: [Report]) -> List<Int>? {
-  var named = Set<Int>()
-  for damage in reported {
-    for number in damage.first..damage.first + damage.count {
-      at = match damage.feeder {
-        some(feeder) => try pairs.find(:live(Line { feeder, number }))
-        none => number - 1
-      }
-
-      if at >= pairs.size { return none }
-      _ = named.add(at)
-    }
-  }
-
-  named.keys().sorted()
-}
-
-// Tries every place where a group could go.
-fn model_place(pairs: Pairs, group: [Int]) -> Int? {
-  List
-    .filled_by(pairs.size - group.size + 1, at => at)
-    .filter(at => pairs[at..at + group.size].all(pair => pair is :dead))
-    .min_by(at => ((at - group[0]).abs(), at))
-}
-
-// `visited` has the index of the pair in each location of the work list, in order.
-type Repaired { pairs: Pairs, visited: List<Int> }
-
-fn model_repair(start: Pairs, reported: [Report]) -> Repaired? {
-  named = try model_damage(start, reported)
-  var pairs = start, waiting = List<List<Int>>(), visited = List<Int>()
-  for at in named {
-    pairs[at] = :bad
-    if start[at] is not :live(_) { continue }
-    if not named.has(at - 1) or start[at - 1].continuation() != start[at] { waiting.push([]) }
-    waiting[waiting.size - 1].push(at)
-  }
-
-  while not waiting.is_empty() {
-    group = waiting.remove(0)
-    to = model_place(pairs, group) else {
-      if group.size == 1 { return none }
-      waiting = group.map(at => List.filled(1, at)) + waiting
-      continue
-    }
-
-    for offset, from in group {
-      pairs[to + offset] = start[from]
-      visited += [from, to + offset]
-    }
-  }
-
-  Repaired { pairs, visited: visited + named.filter(at => start[at] is not :bad) }
-}
-
-// Looks up each old name in turn, and then checks the whole cable for a repeat.
-fn model_recount(start: Pairs, first: Line, count: Int, to: Line) -> Pairs? {
-  var pairs = start
-  for offset in 0..count {
-    at = start.find(:live(Line { ..first, number: first.number + offset })) else continue
-    pairs[at] = :live(Line { ..to, number: to.number + offset })
-  }
-
-  lines = pairs.filter(pair => pair is :live(_))
-  if pairs == start or Set.of(lines).size < lines.size { return none }
-  pairs
-}
-
-// Returns the lowest of the `taken` indexes that a repair names, if nothing else stops the repair.
-fn model_named_spare(pairs: Pairs, taken: Set<Int>, reported: [Report]) -> Int? {
-  _ = try model_repair(pairs, reported)
-  named = try model_damage(pairs, reported)
-  named.first_where(at => taken.has(at))
-}
-
-// Returns none if the request has to be refused. `taken` has the indexes of the splice's spares.
-fn model_splice(take pairs: Pairs, edit taken: Set<Int>, request: Request) -> Pairs? {
-  match request {
-    :cut(first, count) => {
-      _ = try model_lift(edit pairs, first, count)
-      pairs
-    }
-    :connect(feeder, first, count, to) => {
-      model_lay(pairs, List.filled_by(count, at => Line { feeder, number: first + at }), to)
-    }
-    :move(first, count, to) => {
-      if to == first { return none }
-      lines = try model_lift(edit pairs, first, count)
-      model_lay(pairs, lines, to)
-    }
-    :repair(reported) => {
-      if model_named_spare(pairs, taken, reported) is not none { return none }
-      repaired = try model_repair(pairs, reported)
-      for at, pair in repaired.pairs {
-        if pairs[at] is :dead and pair is :live(_) { _ = taken.add(at) }
-      }
-
-      repaired.pairs
-    }
-    :clear(first, count) => {
-      for pair in first..first + count {
-        if pairs.get(pair - 1) != :bad { return none }
-        pairs[pair - 1] = :dead
-      }
-
-      pairs
-    }
-    :recount(first, count, to) => model_recount(pairs, first, count, to)
-  }
-}
-
-// What the next pair would have to carry, to be in the same run.
-fn Pair.continuation(self) -> Pair {
-  if self is :live(line) { :live(Line { ..line, number: line.number + 1 }) } else { self }
-}
-
-fn model_label(pairs: Pairs) -> Text {
-  var written = List<Text>(), count = 0
-  for at, pair in pairs {
-    count += 1
-    if at + 1 < pairs.size and pairs[at + 1] == pair.continuation() { continue }
-
-    written.push(match pair {
-      :live(line) => "{line.feeder},{line.number - count + 1}-{line.number}"
-      :dead => "DEAD,{count}"
-      :bad => "BAD,{count}"
-    })
-
-    count = 0
-  }
-
-  written.join(";")
-}
-
 // How a cable is colored: by the standard code, or by a table with this many colors for its wraps.
 type Scheme = standard | own(bundle_colors: BundleColors, super_bundle_colors: SuperBundleColors)
 type BundleColors = Int where 1 <= it <= 4
@@ -1125,7 +936,7 @@ fn follow(take pairs: Pairs, opened: OpenCable, work: [Str]) -> Pairs {
         (first, count) = read_range(old_range)
         (to, new_count) = read_range(new_range)
         expect new_count == count
-        pairs = model_recount(pairs, first, count, to) else panic("can't be followed: {text}")
+        pairs = model.recount(pairs, first, count, to) else panic("can't be followed: {text}")
       }
       words => (found, in_hand) = (:dead, :live(read_line(words[2])))
     }
@@ -1138,13 +949,13 @@ fn follow(take pairs: Pairs, opened: OpenCable, work: [Str]) -> Pairs {
 fn check_splices(scheme: Scheme, start: Pairs, requests: [Request]) {
   opened = scheme.open_cable(start.size)
   options = scheme.set_up(start.size)
-  var pairs = start, command = "splice {options} '{model_label(start)}'"
+  var pairs = start, command = "splice {options} '{model.label(start)}'"
   var taken = Set<Int>(), made = 0
   for request in requests {
     outcome = run_command("{command} {request.written()}")
-    expected = model_splice(pairs, edit taken, request) else {
+    expected = model.splice(pairs, edit taken, request) else {
       expect (outcome.exit_code, outcome.stdout) == (1, "")
-      if request is :repair(reported) and model_named_spare(pairs, taken, reported) is some(at) {
+      if request is :repair(reported) and model.named_spare(pairs, taken, reported) is some(at) {
         expect outcome == spare_refusal(made + 1, request.written().trim_chars("'"), at + 1)
       }
 
@@ -1153,7 +964,7 @@ fn check_splices(scheme: Scheme, start: Pairs, requests: [Request]) {
 
     expect outcome.exit_code == 0
     lines = outcome.stdout.lines()
-    expect lines[1] == "New label: {model_label(expected)}"
+    expect lines[1] == "New label: {model.label(expected)}"
     expect follow(start, opened, lines[4..]) == expected
 
     pairs = expected
@@ -1231,7 +1042,7 @@ fn draw_requests(edit rng: random.Rng, scheme: Scheme, take pairs: Pairs) -> Lis
     }
 
     request = kind.request(rng.between(1, 2), first, count, to)
-    if model_splice(pairs, edit taken, request) is some(spliced) {
+    if model.splice(pairs, edit taken, request) is some(spliced) {
       pairs = spliced
       requests.push(request)
     } else if rng.chance(0.1) {
@@ -1262,7 +1073,7 @@ test "the drawn requests include accepted ones of every kind that cross a super-
     var rng = random.new(u64(seed))
     var pairs = draw_cable(edit rng, 1300), taken = Set<Int>()
     for request in draw_requests(edit rng, :standard, pairs) {
-      spliced = model_splice(pairs, edit taken, request) else continue
+      spliced = model.splice(pairs, edit taken, request) else continue
       if spliced[599] != pairs[599] and spliced[600] != pairs[600] {
         _ = crossing.add(match request {
           :cut(..) => :cut
@@ -1306,7 +1117,7 @@ test "a repair picks the model's spares, and lists its steps in the model's orde
   scheme = drawn.enough_for(start.size)
   opened = scheme.open_cable(start.size)
   with_tool(() => {
-    command = "splice {scheme.set_up(start.size)} '{model_label(start)}'"
+    command = "splice {scheme.set_up(start.size)} '{model.label(start)}'"
     for _ in 0..10 {
       reported = List.filled_by(rng.between(1, 4), _ => if rng.chance(0.3) {
         Report { feeder: rng.between(1, 2), first: rng.between(1, 4), count: rng.between(1, 5) }
@@ -1315,14 +1126,14 @@ test "a repair picks the model's spares, and lists its steps in the model's orde
       })
 
       outcome = run_command("{command} {Request.repair(reported).written()}")
-      expected = model_repair(start, reported) else {
+      expected = model.repair(start, reported) else {
         expect (outcome.exit_code, outcome.stdout) == (1, "")
         continue
       }
 
       expect outcome.exit_code == 0
       lines = outcome.stdout.lines()
-      expect lines[1] == "New label: {model_label(expected.pairs)}"
+      expect lines[1] == "New label: {model.label(expected.pairs)}"
       expect follow(start, opened, lines[4..]) == expected.pairs
 
       locations = lines.filter_map(line => line.cut_text(" pair ").1)
@@ -1386,7 +1197,7 @@ test "a crew that goes by colors can move every line of a cable along by one" wi
   })
 
   with_tool(() => {
-    command = "splice {scheme.set_up(size)} '{model_label(start)}' 'move 2-{size} to 1'"
+    command = "splice {scheme.set_up(size)} '{model.label(start)}' 'move 2-{size} to 1'"
     outcome = run_command(command)
     expect follow(start, scheme.open_cable(size), outcome.stdout.lines()[4..])
       == start[1..] + start[..1]
@@ -1404,7 +1215,7 @@ test "find and show send a crew to the pairs that the model has" (
   wanted = rng.sample(pairs.filter_map(pair => if pair is :live(line) { line } else { none }), 3)
   opened = scheme.open_cable(size)
   with_tool(() => {
-    cable = "{scheme.set_up(size)} '{model_label(pairs)}'"
+    cable = "{scheme.set_up(size)} '{model.label(pairs)}'"
     for line in wanted {
       name = "{line.feeder},{line.number}"
       location = run_command("find {cable} {name}").stdout.trim().trim_prefix("{name} is on ")
