@@ -1,7 +1,9 @@
 // These tests run the real main on a simulated machine.
 import random
 import server/scenarios { CommandResult, run_command, start_command }
+import ./testing/crew
 import ./testing/model { Line, Pair, Pairs, Report, Request }
+import ./testing/schemes { Scheme }
 import ./testing/tables {
   section, shades, standard_bundles, standard_super_bundles, standard_wires, write_table,
 }
@@ -803,151 +805,9 @@ test "a reader that goes away ends the tool with 141" with scenarios {
   })
 }
 
-// How a cable is colored: by the standard code, or by a table with this many colors for its wraps.
-type Scheme = standard | own(bundle_colors: BundleColors, super_bundle_colors: SuperBundleColors)
-type BundleColors = Int where 1 <= it <= 4
-type SuperBundleColors = Int where 0 <= it <= 3
-type Palette { wires: List<Text>, bundles: List<Text>, super_bundles: List<Text> }
-
-fn Scheme.palette(self) -> Palette {
-  if self is :own(bundle_colors, super_bundle_colors) {
-    return Palette {
-      wires: shades,
-      bundles: "Blue Orange Green Brown".words().map(word => "{word}")[..bundle_colors],
-      super_bundles: "Gold Silver Blue".words().map(word => "{word}")[..super_bundle_colors],
-    }
-  }
-
-  Palette {
-    wires: standard_wires,
-    bundles: standard_bundles,
-    super_bundles: standard_super_bundles,
-  }
-}
-
-fn Scheme.runs_out(self, size: Int) -> Bool {
-  self is :own(bundle_colors, 0) and size > bundle_colors * 25
-}
-
-// Adds a super-bundle color to a table that would be refused, so that the case still tests an
-// answer.
-fn Scheme.enough_for(self, size: Int) -> Scheme {
-  if self is :own(bundle_colors, _) and @runs_out(size) { :own(bundle_colors, 1) } else { self }
-}
-
-// Returns the options for a cable of this size, and saves any table that they name.
-fn Scheme.set_up(self, size: Int) -> Text {
-  if self is :standard { return "--size {size}" }
-
-  Palette { wires, bundles, super_bundles } = @palette()
-  write_table([
-    section("pairs", wires),
-    section("bundles", bundles),
-    section("super-bundles", super_bundles),
-  ])
-  "--size {size} --colors mine"
-}
-
-// What a crew sees of a pair. They count to a super-bundle only if the table has no color for it.
-type Look { outer: OuterWrap, bundle: Text, wires: Text }
-type OuterWrap = unwrapped | colored(Text) | counted(Int)
-type Position { super_bundle: Int, bundle: Int, pair: Int }
-type OpenCable = Map<Look, Position>
-
-// Winds a cable a pair at a time, with none of the program's division.
-fn Scheme.open_cable(self, size: Int) -> OpenCable {
-  palette = @palette()
-  var opened = Map<Look, Position>(), position = Position { super_bundle: 0, bundle: 0, pair: 0 }
-  loop {
-    position.super_bundle += 1
-    outer: OuterWrap = if size <= palette.bundles.size * 25 {
-      :unwrapped
-    } else if palette.super_bundles.get(position.super_bundle - 1) is some(color) {
-      :colored(color)
-    } else {
-      :counted(position.super_bundle)
-    }
-
-    for bundle in palette.bundles {
-      position.bundle += 1
-      for wires in palette.wires {
-        position.pair += 1
-        opened[Look { outer, bundle, wires }] = position
-        if position.pair == size { return opened }
-      }
-    }
-  }
-}
-
-fn number_in(text: Str) -> Int { text.to_int() else panic("not a number: {text}") }
-
-fn read_line(text: Str) -> Line {
-  numbers = text.split(',').map(part => number_in(part))
-  Line { feeder: numbers[0], number: numbers[1] }
-}
-
-// Reads "12,101-150" as its first line and how many there are.
-fn read_range(text: Str) -> (Line, Int) {
-  (start, some(last)) = text.cut('-') else panic("not a range: {text}")
-  first = read_line(start)
-  (first, number_in(last) - first.number + 1)
-}
-
-// Reads the number and the color in "bundle 3 (White/Green)".
-fn read_wrap(text: Str, kind: Str) -> (Int, Text) {
-  (number, some(color)) = text.trim_prefix("{kind} ").cut_text(" (") else panic("no color: {text}")
-  (number_in(number), color.trim_suffix(")"))
-}
-
-// Picks out a pair by a printed location's colors, and expects its numbers to be that pair's too.
-fn pick_out(opened: OpenCable, location: Str) -> Int {
-  (pair, some(colors)) = location.trim_prefix("pair ").cut_text(": ") else panic("{location}")
-  var parts = colors.split(',').map(part => "{part.trim()}")
-  wires = parts.pop() else panic("no wires: {location}")
-  (bundle, bundle_color) = read_wrap(parts.pop() else panic("no bundle: {location}"), "bundle")
-
-  var outer = OuterWrap.unwrapped, super_bundle = 1
-  if parts.pop() is some(wrap) {
-    (number, color) = read_wrap(wrap, "super-bundle")
-    outer = if color == "color not in the table" { :counted(number) } else { :colored(color) }
-    super_bundle = number
-  }
-
-  found = opened.get(Look { outer, bundle: bundle_color, wires: wires.trim_prefix("wires ") })
-    else panic("no pair looks like this: {location}")
-  expect found == Position { super_bundle, bundle, pair: number_in(pair) }
-  found.pair
-}
-
-// Does what a printed work list says, as a crew would, and expects each step to be safe.
-fn follow(take pairs: Pairs, opened: OpenCable, work: [Str]) -> Pairs {
-  // What the crew should find at the pair that a step ends on, and what they leave there.
-  var found = Pair.dead, in_hand = Pair.dead
-  for text in work {
-    match text.words().list() {
-      [way, "pair", ..] => {
-        at = pick_out(opened, text.trim().trim_prefix(way).trim()) - 1
-        expect pairs[at] == if way == "from" { in_hand } else { found }
-        pairs[at] = if way == "from" { :dead } else { in_hand }
-      }
-      [_, "Tag", "as", "damaged"] => (found, in_hand) = (:dead, :bad)
-      [_, "Remove", "the", "damage", "tag"] => (found, in_hand) = (:bad, :dead)
-      [_, "Recount", old_range, "as", new_range] => {
-        (first, count) = read_range(old_range)
-        (to, new_count) = read_range(new_range)
-        expect new_count == count
-        pairs = model.recount(pairs, first, count, to) else panic("can't be followed: {text}")
-      }
-      words => (found, in_hand) = (:dead, :live(read_line(words[2])))
-    }
-  }
-
-  pairs
-}
-
 // Adds the requests to a splice one at a time, and leaves out those that are refused.
 fn check_splices(scheme: Scheme, start: Pairs, requests: [Request]) {
-  opened = scheme.open_cable(start.size)
+  opened = crew.open_cable(scheme, start.size)
   options = scheme.set_up(start.size)
   var pairs = start, command = "splice {options} '{model.label(start)}'"
   var taken = Set<Int>(), made = 0
@@ -965,7 +825,7 @@ fn check_splices(scheme: Scheme, start: Pairs, requests: [Request]) {
     expect outcome.exit_code == 0
     lines = outcome.stdout.lines()
     expect lines[1] == "New label: {model.label(expected)}"
-    expect follow(start, opened, lines[4..]) == expected
+    expect crew.follow(start, opened, lines[4..]) == expected
 
     pairs = expected
     command += " {request.written()}"
@@ -1115,7 +975,7 @@ test "a repair picks the model's spares, and lists its steps in the model's orde
   var rng = random.new(seed)
   start = draw_crowded_cable(edit rng)
   scheme = drawn.enough_for(start.size)
-  opened = scheme.open_cable(start.size)
+  opened = crew.open_cable(scheme, start.size)
   with_tool(() => {
     command = "splice {scheme.set_up(start.size)} '{model.label(start)}'"
     for _ in 0..10 {
@@ -1134,10 +994,10 @@ test "a repair picks the model's spares, and lists its steps in the model's orde
       expect outcome.exit_code == 0
       lines = outcome.stdout.lines()
       expect lines[1] == "New label: {model.label(expected.pairs)}"
-      expect follow(start, opened, lines[4..]) == expected.pairs
+      expect crew.follow(start, opened, lines[4..]) == expected.pairs
 
       locations = lines.filter_map(line => line.cut_text(" pair ").1)
-      expect locations.map(location => pick_out(opened, location) - 1) == expected.visited
+      expect locations.map(location => crew.pick_out(opened, location) - 1) == expected.visited
     }
   })
 }
@@ -1199,7 +1059,7 @@ test "a crew that goes by colors can move every line of a cable along by one" wi
   with_tool(() => {
     command = "splice {scheme.set_up(size)} '{model.label(start)}' 'move 2-{size} to 1'"
     outcome = run_command(command)
-    expect follow(start, scheme.open_cable(size), outcome.stdout.lines()[4..])
+    expect crew.follow(start, crew.open_cable(scheme, size), outcome.stdout.lines()[4..])
       == start[1..] + start[..1]
   })
 }
@@ -1213,13 +1073,13 @@ test "find and show send a crew to the pairs that the model has" (
   var rng = random.new(seed)
   pairs = draw_cable(edit rng, size)
   wanted = rng.sample(pairs.filter_map(pair => if pair is :live(line) { line } else { none }), 3)
-  opened = scheme.open_cable(size)
+  opened = crew.open_cable(scheme, size)
   with_tool(() => {
     cable = "{scheme.set_up(size)} '{model.label(pairs)}'"
     for line in wanted {
       name = "{line.feeder},{line.number}"
       location = run_command("find {cable} {name}").stdout.trim().trim_prefix("{name} is on ")
-      expect pairs[pick_out(opened, location) - 1] == :live(line)
+      expect pairs[crew.pick_out(opened, location) - 1] == :live(line)
     }
 
     var listed = Pairs(), heading = ""
@@ -1235,10 +1095,10 @@ test "find and show send a crew to the pairs that the model has" (
       listed.push(match carried {
         "DEAD" => :dead
         "BAD" => :bad
-        else => :live(read_line(carried))
+        else => :live(crew.read_line(carried))
       })
 
-      expect pick_out(opened, "pair {number}: {heading}, wires {wires.trim()}") == listed.size
+      expect crew.pick_out(opened, "pair {number}: {heading}, wires {wires.trim()}") == listed.size
     }
 
     expect listed == pairs
