@@ -2,6 +2,9 @@
 import random
 import server/scenarios { CommandResult, run_command, start_command }
 import ./testing/crew
+import ./testing/generators {
+  RequestKind, draw_cable, draw_crowded_cable, draw_kind, draw_requests,
+}
 import ./testing/model { Line, Pair, Pairs, Report, Request }
 import ./testing/schemes { Scheme }
 import ./testing/tables {
@@ -833,23 +836,11 @@ fn check_splices(scheme: Scheme, start: Pairs, requests: [Request]) {
   }
 }
 
-// The changes that send a crew to some pairs. A recount doesn't, and is drawn by its own test.
-type Kind = cut | connect | move | repair | clear
 type Small = Int where 1 <= it <= 8
 type Feeder = Int where 1 <= it <= 2
 
-fn Kind.request(self, feeder: Int, first: Int, count: Int, to: Int) -> Request {
-  match self {
-    :cut => :cut(first, count)
-    :connect => :connect(feeder, first, count, to)
-    :move => :move(first, count, to)
-    :repair => :repair([Report { feeder: none, first, count }])
-    :clear => :clear(first, count)
-  }
-}
-
 test "splices match a plain model, and so does a crew that follows the work list" (
-  drawn: List<(Kind, Feeder, Small, Small, Small)>,
+  drawn: List<(RequestKind, Feeder, Small, Small, Small)>,
 ) with scenarios {
   start: Pairs = List.filled_by(10, at => {
     if 2 <= at < 6 { :live(Line { feeder: 1, number: at }) } else { :dead }
@@ -857,60 +848,6 @@ test "splices match a plain model, and so does a crew that follows the work list
 
   requests = drawn.map(((kind, feeder, first, count, to)) => kind.request(feeder, first, count, to))
   with_tool(() => check_splices(:standard, start, requests.first_items(20)))
-}
-
-// Draws a cable that's about half dead or bad, in runs that are often longer than a bundle.
-fn draw_cable(edit rng: random.Rng, size: Int) -> Pairs {
-  var pairs = Pairs(), highest_used = [0, 0]
-  while pairs.size < size {
-    is_live = rng.chance(0.5)
-    unused: Pair = if rng.chance(0.25) { :bad } else { :dead }
-    feeder = rng.between(1, 2)
-    edit number = highest_used[feeder - 1]
-    number += rng.below(3)
-    for _ in 0..min(rng.between(1, 40), size - pairs.size) {
-      number += 1
-      pairs.push(if is_live { :live(Line { feeder, number }) } else { unused })
-    }
-  }
-
-  pairs
-}
-
-// Draws where `count` pairs begin, so that they touch or cross a bundle's or a super-bundle's edge.
-fn draw_start(edit rng: random.Rng, scheme: Scheme, size: Int, count: Int) -> Int {
-  width = if rng.chance(0.5) { 25 } else { 25 * scheme.palette().bundles.size }
-  edge = width * rng.between(0, size / width)
-  max(edge + 1 - rng.between(0, count), 1)
-}
-
-// Most requests that are drawn blindly get refused, so this keeps only a few of those.
-fn draw_requests(edit rng: random.Rng, scheme: Scheme, take pairs: Pairs) -> List<Request> {
-  var requests = List<Request>(), taken = Set<Int>()
-  while requests.size < 20 {
-    kind = Kind.all[rng.below(Kind.all.size)]
-
-    // A repair is nearly always accepted, so at an equal share it would crowd out the other kinds.
-    if kind is :repair and rng.chance(0.8) { continue }
-
-    count = rng.between(1, if rng.chance(0.7) { 6 } else { 30 })
-    first = draw_start(edit rng, scheme, pairs.size, count)
-    to = if rng.chance(0.3) {
-      max(first + rng.between(-count, count), 1)
-    } else {
-      draw_start(edit rng, scheme, pairs.size, count)
-    }
-
-    request = kind.request(rng.between(1, 2), first, count, to)
-    if model.splice(pairs, edit taken, request) is some(spliced) {
-      pairs = spliced
-      requests.push(request)
-    } else if rng.chance(0.1) {
-      requests.push(request)
-    }
-  }
-
-  requests
 }
 
 type CableSize = Int where 1 <= it <= 4200  // That's about the largest cable that's made.
@@ -925,47 +862,6 @@ test "splices across the edges of bundles match the model, in any cable and colo
   start = draw_cable(edit rng, size)
   requests = draw_requests(edit rng, scheme, start)
   with_tool(() => check_splices(scheme, start, requests))
-}
-
-test "the drawn requests include accepted ones of every kind that cross a super-bundle's edge" {
-  var crossing = Set<Kind>()
-  for seed in 0..20 {
-    var rng = random.new(u64(seed))
-    var pairs = draw_cable(edit rng, 1300), taken = Set<Int>()
-    for request in draw_requests(edit rng, :standard, pairs) {
-      spliced = model.splice(pairs, edit taken, request) else continue
-      if spliced[599] != pairs[599] and spliced[600] != pairs[600] {
-        _ = crossing.add(match request {
-          :cut(..) => :cut
-          :connect(..) => :connect
-          :move(..) => :move
-          :repair(_) => :repair
-          :clear(..) => :clear
-          :recount(..) => panic("no recount is drawn here")
-        })
-      }
-
-      pairs = spliced
-    }
-  }
-
-  expect crossing == Set.of(Kind.all)
-}
-
-// Draws a small cable of short runs, where ties are common and many groups fit nowhere.
-fn draw_crowded_cable(edit rng: random.Rng) -> Pairs {
-  var pieces = List<Pairs>(), highest_used = [0, 0]
-  for _ in 0..rng.between(1, 12) {
-    feeder = rng.between(1, 2)
-    first = highest_used[feeder - 1] + 1
-    count = rng.between(1, 4)
-    highest_used[feeder - 1] += count
-    pieces.push(List.filled_by(count, at => Pair.live(Line { feeder, number: first + at })))
-    pieces.push(List.filled(rng.between(1, 2), if rng.chance(0.2) { Pair.bad } else { Pair.dead }))
-  }
-
-  rng.shuffle(edit pieces)
-  pieces.flat_map(piece => piece)
 }
 
 test "a repair picks the model's spares, and lists its steps in the model's order" (
@@ -1013,7 +909,7 @@ test "repairs in one splice match the model, whatever happens to their spares" (
       Report { feeder, first, count: rng.between(1, 3) }
     }))
   } else {
-    kind = Kind.all[rng.below(Kind.all.size)]
+    kind = draw_kind(edit rng)
     kind.request(rng.between(1, 2), rng.between(1, start.size), 1, rng.between(1, start.size))
   })
 
@@ -1033,7 +929,7 @@ test "recounts of scattered lines match the model, among changes of every other 
       }
       3 => :repair([Report { feeder: line.feeder, first: line.number, count: 1 }])
       else => {
-        kind = Kind.all[rng.below(Kind.all.size)]
+        kind = draw_kind(edit rng)
         kind.request(line.feeder, line.number, rng.between(1, 2), rng.between(1, start.size))
       }
     }
