@@ -9,12 +9,13 @@ import ../testing/model { Line, Pair, Pairs, Report, Request }
 import ../testing/schemes { Scheme }
 import ../testing/tool { spare_refusal, too_few_colors, with_tool }
 
-// Adds the requests to a splice one at a time, and leaves out those that are refused.
+// Adds the requests to a splice one at a time, and leaves out those that are refused. A repair
+// also has to list its steps in the model's order.
 fn check_splices(scheme: Scheme, start: Pairs, requests: [Request]) {
   opened = crew.open_cable(scheme, start.size)
   options = scheme.set_up(start.size)
   var pairs = start, command = "splice {options} '{model.label(start)}'"
-  var taken = Set<Int>(), made = 0
+  var taken = Set<Int>(), made = 0, earlier_locations = 0
   for request in requests {
     outcome = run_command("{command} {request.written()}")
     expected = model.splice(pairs, edit taken, request) else {
@@ -31,7 +32,14 @@ fn check_splices(scheme: Scheme, start: Pairs, requests: [Request]) {
     expect lines[1] == "New label: {model.label(expected)}"
     expect crew.follow(start, opened, lines[4..]) == expected
 
+    locations = lines.filter_map(line => line.cut_text(" pair ").1)
+    if request is :repair(reported) {
+      visited = locations[earlier_locations..].map(location => crew.pick_out(opened, location) - 1)
+      expect visited == model.repair(pairs, reported)?.visited
+    }
+
     pairs = expected
+    earlier_locations = locations.size
     command += " {request.written()}"
     made += 1
   }
@@ -72,9 +80,7 @@ test "a repair picks the model's spares, and lists its steps in the model's orde
   var rng = random.new(seed)
   start = draw_crowded_cable(edit rng)
   scheme = drawn.enough_for(start.size)
-  opened = crew.open_cable(scheme, start.size)
   with_tool(() => {
-    command = "splice {scheme.set_up(start.size)} '{model.label(start)}'"
     for _ in 0..10 {
       reported = List.filled_by(rng.between(1, 4), _ => if rng.chance(0.3) {
         Report { feeder: rng.between(1, 2), first: rng.between(1, 4), count: rng.between(1, 5) }
@@ -82,19 +88,7 @@ test "a repair picks the model's spares, and lists its steps in the model's orde
         Report { feeder: none, first: rng.between(1, start.size), count: rng.between(1, 5) }
       })
 
-      outcome = run_command("{command} {Request.repair(reported).written()}")
-      expected = model.repair(start, reported) else {
-        expect (outcome.exit_code, outcome.stdout) == (1, "")
-        continue
-      }
-
-      expect outcome.exit_code == 0
-      lines = outcome.stdout.lines()
-      expect lines[1] == "New label: {model.label(expected.pairs)}"
-      expect crew.follow(start, opened, lines[4..]) == expected.pairs
-
-      locations = lines.filter_map(line => line.cut_text(" pair ").1)
-      expect locations.map(location => crew.pick_out(opened, location) - 1) == expected.visited
+      check_splices(scheme, start, [:repair(reported)])
     }
   })
 }
