@@ -1,7 +1,7 @@
 // Worked cases for the three commands. Those for repairs, recounts and color tables are in
 // end_to_end/, along with the comparisons with the model.
-import server/scenarios { CommandResult, run_command, start_command }
-import ./testing/tool { failed, printed, spare_refusal, spec_cable, too_few_colors, with_tool }
+import server/scenarios { run_command, start_command }
+import ./testing/tool { failed, printed, spec_cable, with_tool }
 
 test "find says which bundle and colors carry a feeder pair" with scenarios {
   with_tool(() => {

@@ -5,7 +5,7 @@ import ../testing/crew
 import ../testing/generators {
   RequestKind, draw_cable, draw_crowded_cable, draw_kind, draw_requests,
 }
-import ../testing/model { Line, Pair, Pairs, Report, Request }
+import ../testing/model { Line, Pairs, Report, Request }
 import ../testing/schemes { Scheme }
 import ../testing/tool { spare_refusal, too_few_colors, with_tool }
 

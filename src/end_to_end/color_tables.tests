@@ -1,9 +1,7 @@
 // Worked cases for --colors.
-import server/scenarios { CommandResult, run_command, start_command }
-import ../testing/tables {
-  section, shades, standard_bundles, standard_super_bundles, standard_wires, write_table,
-}
-import ../testing/tool { failed, printed, spare_refusal, spec_cable, too_few_colors, with_tool }
+import server/scenarios { run_command }
+import ../testing/tables { section, shades, standard_bundles, standard_wires, write_table }
+import ../testing/tool { failed, printed, spec_cable, too_few_colors, with_tool }
 
 test "--colors names another color table" with scenarios {
   with_tool(() => {

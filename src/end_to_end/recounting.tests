@@ -1,7 +1,7 @@
 // Worked cases for the recount change.
-import server/scenarios { CommandResult, run_command, start_command }
+import server/scenarios { run_command }
 import ../changes
-import ../testing/tool { failed, printed, spare_refusal, spec_cable, too_few_colors, with_tool }
+import ../testing/tool { failed, printed, spec_cable, with_tool }
 
 test "recount renames a range of lines in one step" with scenarios {
   with_tool(() => {

@@ -1,6 +1,6 @@
 // Worked cases for the repair change.
-import server/scenarios { CommandResult, run_command, start_command }
-import ../testing/tool { failed, printed, spare_refusal, spec_cable, too_few_colors, with_tool }
+import server/scenarios { run_command }
+import ../testing/tool { failed, printed, spare_refusal, spec_cable, with_tool }
 
 test "repair moves lines to spares, and tags the pairs that they leave" with scenarios {
   with_tool(() => {
