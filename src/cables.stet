@@ -1,9 +1,8 @@
 // A cable, and what each of its pairs carries. Only this module can make or change one, so its
 // claims hold for every label that the program prints.
 import ./recounts { FeederRange, Recount }
-import ./runs {
-  Content, FeederPair, Kind, Positive, Run, Span, are_in_order, covers, may_merge, total_size,
-}
+import ./runs { Content, FeederPair, Kind, Run, may_merge }
+import ./spans { Positive, Span, are_in_order, covers, total_size }
 
 pub spec fn total(label: [Run]) -> Int {
   claim result >= 0
@@ -458,20 +457,20 @@ pub fn compare(before: Cable, after: Cable, was: Kind, now: Kind) -> List<Span> 
   claim total_size(result)
     == range_list(1, before.size + 1).count(pair => goes(before, after, was, now, pair))
 
-  var spans = List<Span>(), passed = 0, in_before = Bookmark {}, in_after = Bookmark {}
+  var found = List<Span>(), passed = 0, in_before = Bookmark {}, in_after = Bookmark {}
   while passed < before.size {
     decreases before.size - passed
     invariant passed >= 0 and in_before.is_past(passed, before) and in_after.is_past(passed, after)
-    invariant are_in_order(spans) and every earlier in spans { earlier.last <= passed }
-    invariant total_size(spans)
+    invariant are_in_order(found) and every earlier in found { earlier.last <= passed }
+    invariant total_size(found)
       == range_list(1, passed + 1).count(pair => goes(before, after, was, now, pair))
 
     if in_before.end == passed { in_before.take_run(before) }
     if in_after.end == passed { in_after.take_run(after) }
     span = Span { first: passed + 1, last: min(in_before.end, in_after.end) }
-    if in_before.kind == was and in_after.kind == now { spans.push(span) }
+    if in_before.kind == was and in_after.kind == now { found.push(span) }
     passed = span.last
   }
 
-  spans
+  found
 }

@@ -4,7 +4,8 @@ import ./jobs { Job, Refusal, Step }
 import ./labels
 import ./recounts { FeederRange, Recount }
 import ./repairs { Item }
-import ./runs { Content, FeederPair, Positive, Run, Span }
+import ./runs { Content, FeederPair, Run }
+import ./spans { Positive, Span }
 
 // `to` is the first of the cable's pairs that the lines go to, and the rest follow in order.
 pub type Change =

@@ -1,6 +1,6 @@
 // Color tables, and where a crew finds each of a cable's pairs.
 import unicode
-import ./runs { Positive }
+import ./spans { Positive }
 
 pub const pairs_per_bundle = 25
 

@@ -3,7 +3,8 @@
 import ./cables { Cable }
 import ./labels
 import ./recounts { FeederRange, Recount }
-import ./runs { Content, FeederPair, Positive, Span, covers }
+import ./runs { Content, FeederPair }
+import ./spans { Positive, Span, covers }
 
 pub type Step =
   | cut(line: FeederPair, from: Positive)
@@ -212,7 +213,7 @@ pub fn Job.record_spares(edit self, taken: [Span]) {
     @has_taken(pair) == ((old self).has_taken(pair) or covers(taken, pair))
   }
 
-  for span in taken { runs.add_span(edit @taken_spares, span) }
+  for span in taken { spans.add_span(edit @taken_spares, span) }
 }
 
 pub fn Job.tag(edit self, at: Positive) {

@@ -1,7 +1,8 @@
 // Reads and writes count labels, such as 12,101-150;DEAD,25;7,1-25. This is only their spelling.
 // Whether a label suits a cable is decided in cables.stet.
 import ./recounts { FeederRange }
-import ./runs { FeederPair, Positive, Run, Span }
+import ./runs { FeederPair, Run }
+import ./spans { Positive, Span }
 
 pub const dead_word = "DEAD"
 pub const bad_word = "BAD"

@@ -8,7 +8,7 @@ import ./colors { ColorTable }
 import ./jobs { Job }
 import ./labels
 import ./reports
-import ./runs { Positive }
+import ./spans { Positive }
 
 // Decodes and rewrites a telephone cable's count label, such as '12,101-150;DEAD,25;7,1-25'.
 data Options {

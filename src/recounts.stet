@@ -1,5 +1,6 @@
 // A recount, which gives a range of feeder pairs new names when their count is thrown upstream.
-import ./runs { Content, FeederPair, Run, Span }
+import ./runs { Content, FeederPair, Run }
+import ./spans { Span }
 
 // Some of one feeder's pairs, such as 12,101-150, wherever they are in a cable.
 pub data FeederRange { feeder: Text, numbers: Span }

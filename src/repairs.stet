@@ -2,7 +2,8 @@
 // on whole runs until it's sure to succeed, so naming a huge range costs nothing.
 import ./cables { Cable }
 import ./jobs { Job, Refusal, Step }
-import ./runs { Content, FeederPair, Positive, Run, Span, are_in_order, covers, total_size }
+import ./runs { Content, FeederPair, Run }
+import ./spans { Positive, Span, is_rising, total_size }
 
 // Some of the cable's pairs, by their own numbers or by the feeder pairs that they carry.
 pub type Item = pairs(Span) | lines(feeder: Text, numbers: Span)
@@ -191,44 +192,6 @@ fn with_damage(cable: Cable, items: [Item]) -> Cable {
   marked
 }
 
-fn count_pairs(spans: [Span]) -> Int {
-  proved require total_size(spans) <= Int.max_value()
-  claim never panics
-  claim result == total_size(spans)
-
-  spans.sum(span => span.size())
-}
-
-fn push_pairs(edit pairs: List<Positive>, span: Span) {
-  spec start = (old pairs).size
-  claim pairs.size == start + span.size() and pairs[..start] == old pairs
-  claim every at in start..pairs.size { pairs[at] == span.first + at - start }
-  claim every pair: Positive { pairs.has(pair) == ((old pairs).has(pair) or span.has(pair)) }
-
-  for done in 0..span.size() { pairs.push(span.first + done) }
-}
-
-spec fn is_rising(pairs: [Positive]) -> Bool {
-  every j in 0..pairs.size {
-    every i in 0..j { pairs[i] < pairs[j] }
-  }
-}
-
-fn list_pairs(spans: [Span]) -> List<Positive> {
-  proved require are_in_order(spans)
-  claim result.size == total_size(spans) and is_rising(result)
-  claim every pair: Positive { result.has(pair) == covers(spans, pair) }
-
-  var pairs = List<Positive>()
-  for at, span in spans {
-    invariant every pair: Positive { pairs.has(pair) == covers(spans[..at], pair) }
-
-    push_pairs(edit pairs, span)
-  }
-
-  pairs
-}
-
 // The spares that have been `chosen`, in order. Those that remain are the dead pairs of `rest`,
 // which began as `marked`. It's never printed, so a chosen pair is just marked bad there too.
 type Spares { chosen: List<Positive>, rest: Cable, marked: ProofOnly<Cable> }
@@ -275,7 +238,7 @@ fn Spares.choose(edit self, first: Positive, count: Positive) {
   claim @chosen.size == (old @chosen).size + count and @marked == old @marked
 
   used = Span { first, last: first + (count - 1) }
-  push_pairs(edit @chosen, used)
+  spans.push_pairs(edit @chosen, used)
   @rest.mark_bad(used)
   proof marking_uses_up(old @rest, @rest, used, @rest.size + 1)
 }
@@ -414,8 +377,8 @@ pub fn repair(edit job: Job, items: [Item]) {
 
   // Both labels are merged, so each of these is a whole group.
   groups = cables.compare(job.after, marked, was: :live, now: :bad)
-  needed = count_pairs(groups)
-  available = count_pairs(cables.compare(job.after, marked, was: :dead, now: :dead))
+  needed = spans.count_pairs(groups)
+  available = spans.count_pairs(cables.compare(job.after, marked, was: :dead, now: :dead))
   prove needed == move_count(cable, items)
   prove available == spare_count(cable, items)
   prove available == dead_count(marked)
@@ -423,9 +386,9 @@ pub fn repair(edit job: Job, items: [Item]) {
 
   // An earlier repair's spare is never bad, but it's dead again if its line was moved or cut.
   damaged = groups + cables.compare(job.after, marked, was: :dead, now: :bad)
-  if runs.lowest_shared(damaged, job.taken_spares) is some(pair) { fail Refusal.taken_spare(pair) }
+  if spans.lowest_shared(damaged, job.taken_spares) is some(pair) { fail Refusal.taken_spare(pair) }
 
-  move_lines(edit job, list_pairs(groups), choose_spares(marked, groups))
+  move_lines(edit job, spans.pairs_in(groups), choose_spares(marked, groups))
   job.record_spares(cables.compare(marked, job.after, was: :dead, now: :live))
 
   untagged = cables.compare(job.after, marked, was: :dead, now: :bad)
@@ -435,5 +398,5 @@ pub fn repair(edit job: Job, items: [Item]) {
 
   prove total_size(untagged)
     == range_list(1, cable.size + 1).count(pair => needs_tag(cable, items, pair))
-  tag_pairs(edit job, list_pairs(untagged))
+  tag_pairs(edit job, spans.pairs_in(untagged))
 }

@@ -5,7 +5,7 @@ import ./colors { ColorTable, pairs_per_bundle }
 import ./jobs { Job }
 import ./labels
 import ./recounts { Recount }
-import ./runs { Positive }
+import ./spans { Positive }
 
 pub fn location(cable: Cable, color_table: ColorTable, pair: Positive) -> Text {
   proved require color_table.is_enough_for(cable.size)

@@ -1,13 +1,8 @@
 // The pieces that a label is made of: feeder pairs, and runs of them.
-
-// A count of pairs, or the number of one. Cables and feeders both number their pairs from 1.
-pub type Positive = Int where it >= 1
+import ./spans { Positive, Span }
 
 // One pair of an upstream cable, such as pair 117 of feeder 12.
 pub data FeederPair { feeder: Text, number: Positive }
-
-// The numbers from `first` to `last`, including both.
-pub data Span { first: Positive, last: Positive } where first <= last
 
 // What one of a cable's pairs carries. A bad pair has no line either, but it's damaged, so only a
 // dead one can be given a line.
@@ -17,52 +12,6 @@ pub type Content = dead | bad | live(line: FeederPair)
 pub type Run = dead(count: Positive) | bad(count: Positive) | live(feeder: Text, numbers: Span)
 
 pub type Kind = dead | bad | live
-
-pub fn Span.size(self) -> Positive { @last - @first + 1 }
-
-pub spec fn Span.has(self, number: Int) -> Bool { @first <= number <= @last }
-
-pub spec fn covers(spans: [Span], number: Int) -> Bool { spans.any(span => span.has(number)) }
-
-pub spec fn total_size(spans: [Span]) -> Int { spans.sum(span => span.last - span.first + 1) }
-
-pub spec fn are_in_order(spans: [Span]) -> Bool {
-  every j in 0..spans.size {
-    every i in 0..j { spans[i].last < spans[j].first }
-  }
-}
-
-// Adds a span to a list in no order. It joins one that it touches, which keeps the list short.
-pub fn add_span(edit spans: List<Span>, span: Span) {
-  claim every number: Int {
-    covers(spans, number) == (covers(old spans, number) or span.has(number))
-  }
-
-  at = spans.find_last_where(
-    other => max(span.first, other.first) - 1 <= min(span.last, other.last)
-  ) else return spans.push(span)
-  spans[at] = Span { first: min(span.first, spans[at].first), last: max(span.last, spans[at].last) }
-}
-
-// Returns the lowest number that both lists of spans cover. They needn't be in order.
-pub fn lowest_shared(ours: [Span], theirs: [Span]) -> Positive? {
-  claim if result is some(lowest) { covers(ours, lowest) and covers(theirs, lowest) }
-  claim every number: Int {
-    if covers(ours, number) and covers(theirs, number) {
-      result is some(lowest) and lowest <= number
-    }
-  }
-
-  var found: Positive? = none
-  for span in ours {
-    for other in theirs {
-      first = max(span.first, other.first)
-      if first <= min(span.last, other.last) { found = min(first, found else first) }
-    }
-  }
-
-  found
-}
 
 pub spec fn Content.kind(self) -> Kind {
   match self {
