@@ -84,7 +84,7 @@ fn search(label: [Run], wanted: Run) -> Sighting? {
 
   claim if result is some(found) {
     found.pair <= found.run_end <= total(label) and every pair in found.pair..=found.run_end {
-      carried_by(label, pair).follows(found.line, pair - found.pair)
+      carried_by(label, pair).comes_after(found.line, pair - found.pair)
     }
   }
 
@@ -180,7 +180,7 @@ pub fn Cable.run_from(self, line: FeederPair) -> Span? {
   claim (result is not none) == @has(line)
   claim if result is some(run) {
     run.last <= @size
-      and every pair in run.first..=run.last { @carried(pair).follows(line, pair - run.first) }
+      and every pair in run.first..=run.last { @carried(pair).comes_after(line, pair - run.first) }
   }
 
   found = try search(@label, Run.of_one(:live(line)))
@@ -440,7 +440,7 @@ fn Bookmark.take_run(edit self, cable: Cable) {
   self = Bookmark { taken: @taken + 1, end: @end + run.size(), kind: run.kind() }
 }
 
-pub spec fn goes(before: Cable, after: Cable, was: Kind, now: Kind, pair: Int) -> Bool {
+pub spec fn has_kinds(before: Cable, after: Cable, was: Kind, now: Kind, pair: Int) -> Bool {
   before.carried(pair).kind() == was and after.carried(pair).kind() == now
 }
 
@@ -451,11 +451,11 @@ pub fn compare(before: Cable, after: Cable, was: Kind, now: Kind) -> List<Span> 
   claim never panics
   claim are_in_order(result)
   claim every pair: Int {
-    covers(result, pair) == (1 <= pair <= before.size and goes(before, after, was, now, pair))
+    covers(result, pair) == (1 <= pair <= before.size and has_kinds(before, after, was, now, pair))
   }
 
   claim total_size(result)
-    == range_list(1, before.size + 1).count(pair => goes(before, after, was, now, pair))
+    == range_list(1, before.size + 1).count(pair => has_kinds(before, after, was, now, pair))
 
   var found = List<Span>(), passed = 0, in_before = Bookmark {}, in_after = Bookmark {}
   while passed < before.size {
@@ -463,7 +463,7 @@ pub fn compare(before: Cable, after: Cable, was: Kind, now: Kind) -> List<Span> 
     invariant passed >= 0 and in_before.is_past(passed, before) and in_after.is_past(passed, after)
     invariant are_in_order(found) and every earlier in found { earlier.last <= passed }
     invariant total_size(found)
-      == range_list(1, passed + 1).count(pair => goes(before, after, was, now, pair))
+      == range_list(1, passed + 1).count(pair => has_kinds(before, after, was, now, pair))
 
     if in_before.end == passed { in_before.take_run(before) }
     if in_after.end == passed { in_after.take_run(after) }

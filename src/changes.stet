@@ -154,7 +154,7 @@ fn connect(edit job: Job, feeder: Text, numbers: Span, to: Positive) {
 
 // Whether the lines on pairs `low` to `high` have moved along by `shift`, onto pairs that were dead
 // or that they had left, and nothing else has changed.
-spec fn has_moved(before: Cable, after: Cable, low: Int, high: Int, shift: Int) -> Bool {
+spec fn is_shifted(before: Cable, after: Cable, low: Int, high: Int, shift: Int) -> Bool {
   every pair: Int {
     was = before.carried(pair)
     is_source = low <= pair <= high
@@ -184,7 +184,7 @@ fn move(edit job: Job, from: Span, to: Positive) {
       })
 
   claim if succeeds {
-    has_moved(old job.after, job.after, from.first, from.last, to - from.first)
+    is_shifted(old job.after, job.after, from.first, from.last, to - from.first)
   }
 
   check_fits(job, from.first, from.size())
@@ -195,9 +195,9 @@ fn move(edit job: Job, from: Span, to: Positive) {
   shift = to - from.first
   for done in 0..from.size() {
     invariant if is_highest_first {
-      has_moved(old job.after, job.after, from.last - done + 1, from.last, shift)
+      is_shifted(old job.after, job.after, from.last - done + 1, from.last, shift)
     } else {
-      has_moved(old job.after, job.after, from.first, from.first + done - 1, shift)
+      is_shifted(old job.after, job.after, from.first, from.first + done - 1, shift)
     }
 
     invariant every pair in from.first..=from.last {
@@ -219,7 +219,7 @@ fn clear(edit job: Job, pairs: Span) {
 
   check_fits(job, pairs.first, pairs.size())
   for done in 0..pairs.size() {
-    invariant job.follows(old job, done) and every at in (old job.steps).size..job.steps.size {
+    invariant job.extends(old job, done) and every at in (old job.steps).size..job.steps.size {
       Change.clear(pairs).asks_for(job.steps[at], old job.after)
     }
 
@@ -344,7 +344,7 @@ spec fn Change.step_count(self, cable: Cable) -> Int {
 
 // Whether the job has the `earlier` one's steps, and then all of this change's.
 spec fn Change.adds_steps(self, earlier: Job, job: Job) -> Bool {
-  job.follows(earlier, @step_count(earlier.after))
+  job.extends(earlier, @step_count(earlier.after))
     and every at in earlier.steps.size..job.steps.size { @asks_for(job.steps[at], earlier.after) }
 }
 

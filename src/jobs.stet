@@ -81,7 +81,7 @@ pub type Job {
 pub spec fn Job.has_taken(self, pair: Int) -> Bool { covers(@taken_spares, pair) }
 
 // Whether this is the job `start`, with `count` more steps.
-pub spec fn Job.follows(self, start: Job, count: Int) -> Bool {
+pub spec fn Job.extends(self, start: Job, count: Int) -> Bool {
   @before == start.before
     and @steps.size == start.steps.size + count
     and start.steps.is_prefix_of(@steps)

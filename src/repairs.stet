@@ -286,7 +286,7 @@ fn choose_spares(marked: Cable, groups: [Span]) -> List<Positive> {
 }
 
 // Whether the job has gone on from `start` by moving the lines on the first `count` sources.
-spec fn has_moved(
+spec fn has_moved_to_spares(
   start: Job,
   job: Job,
   sources: [Positive],
@@ -295,7 +295,7 @@ spec fn has_moved(
 ) -> Bool {
   0 <= count <= sources.size
     and sources.size == targets.size
-    and job.follows(start, count)
+    and job.extends(start, count)
     and (every at in start.steps.size..job.steps.size {
       job.steps[at] is :move(_, from, to) and sources.has(from) and targets.has(to)
     })
@@ -321,10 +321,10 @@ fn move_lines(edit job: Job, sources: [Positive], targets: [Positive]) {
   }
 
   claim never panics
-  claim succeeds and has_moved(old job, job, sources, targets, sources.size)
+  claim succeeds and has_moved_to_spares(old job, job, sources, targets, sources.size)
 
   for at, from in sources {
-    invariant has_moved(old job, job, sources, targets, at)
+    invariant has_moved_to_spares(old job, job, sources, targets, at)
 
     job.move(from, targets[at])
   }
@@ -333,7 +333,7 @@ fn move_lines(edit job: Job, sources: [Positive], targets: [Positive]) {
 // Whether the job has gone on from `start` by tagging the first `count` pairs.
 spec fn has_tagged(start: Job, job: Job, pairs: [Positive], count: Int) -> Bool {
   0 <= count <= pairs.size
-    and job.follows(start, count)
+    and job.extends(start, count)
     and (every at in start.steps.size..job.steps.size {
       job.steps[at] is :tag(pair) and pairs.has(pair)
     })
@@ -393,7 +393,7 @@ pub fn repair(edit job: Job, items: [Item]) {
 
   untagged = cables.compare(job.after, marked, was: :dead, now: :bad)
   prove every pair in 1..=cable.size {
-    cables.goes(job.after, marked, :dead, :bad, pair) == needs_tag(cable, items, pair)
+    cables.has_kinds(job.after, marked, :dead, :bad, pair) == needs_tag(cable, items, pair)
   }
 
   prove total_size(untagged)

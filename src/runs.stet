@@ -22,7 +22,7 @@ pub spec fn Content.kind(self) -> Kind {
 }
 
 // Whether this is the feeder pair that comes `count` after `line`.
-pub spec fn Content.follows(self, line: FeederPair, count: Int) -> Bool {
+pub spec fn Content.comes_after(self, line: FeederPair, count: Int) -> Bool {
   self is :live(later) and later.feeder == line.feeder and later.number == line.number + count
 }
 
