@@ -1,7 +1,7 @@
 // A cable, and what each of its pairs carries. Only this module can make or change one, so its
 // claims hold for every label that the program prints.
-import ./recounts { FeederRange, Recount }
-import ./runs { Content, FeederPair, Kind, Run, may_merge }
+import ./recounts { Recount }
+import ./runs { Content, FeederPair, FeederRange, Kind, Run, may_merge }
 import ./spans { Positive, Span, are_in_order, covers, total_size }
 
 pub spec fn total(label: [Run]) -> Int {
@@ -198,7 +198,7 @@ pub fn Cable.content_of(self, pair: Positive) -> Content {
     if pair - passed <= run.size() {
       proof later_runs_change_nothing(@label, at + 1)
       if run is :bad(_) { return :bad }
-      :live(feeder, numbers) = run else return :dead
+      :live(FeederRange { feeder, numbers }) = run else return :dead
       return :live(FeederPair { feeder, number: numbers.first + (pair - passed - 1) })
     }
 
@@ -281,7 +281,7 @@ pub fn Cable.mark_bad(edit self, pairs: Span) {
 pub fn Cable.has_any_of(self, lines: FeederRange) -> Bool {
   claim result == any pair: Int { @carried(pair) is :live(line) and lines.has(line) }
 
-  search(@label, lines.run()) is not none
+  search(@label, :live(lines)) is not none
 }
 
 // Whether a recount would put the line on this pair, which keeps its name, on another pair too.
@@ -317,7 +317,7 @@ pub fn Cable.find_clash(self, recount: Recount) -> (Positive, FeederPair)? {
 
     kept = gained.part_in(run) else continue
     rivals = recount.reversed().new_names(kept.numbers)
-    if search(@label, rivals.run()) is some(rival) {
+    if search(@label, :live(rivals)) is some(rival) {
       number = kept.numbers.first + (rival.line.number - rivals.numbers.first)
       line = FeederPair { feeder: kept.feeder, number }
       prove @carried(passed + run.place_of(line)) == :live(line)
@@ -349,7 +349,7 @@ fn append_recounted(edit label: List<Run>, take run: Run, recount: Recount) {
   kept = run.place_of(FeederPair { feeder, number: numbers.first }) - 1
   end = kept + numbers.size()
   if kept > 0 { append(edit label, run.part(0, kept)) }
-  append(edit label, recount.new_names(numbers).run())
+  append(edit label, :live(recount.new_names(numbers)))
   if end < run.size() { append(edit label, run.part(end, run.size() - end)) }
 }
 

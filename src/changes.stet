@@ -2,9 +2,9 @@
 import ./cables { Cable }
 import ./jobs { Job, Refusal, Step }
 import ./labels
-import ./recounts { FeederRange, Recount }
+import ./recounts { Recount }
 import ./repairs { Item }
-import ./runs { Content, FeederPair, Run }
+import ./runs { Content, FeederPair, FeederRange, Run }
 import ./spans { Positive, Span }
 
 // `to` is the first of the cable's pairs that the lines go to, and the rest follow in order.
@@ -118,7 +118,7 @@ fn connect(edit job: Job, feeder: Text, numbers: Span, to: Positive) {
       match (old job.after).carried(pair) {
         :dead => true
         :bad => not (to <= pair <= last)
-        :live(line) => not (to <= pair <= last) and not Run.live(feeder, numbers).has(line)
+        :live(line) => not (to <= pair <= last) and not FeederRange { feeder, numbers }.has(line)
       }
     })
 
@@ -127,7 +127,8 @@ fn connect(edit job: Job, feeder: Text, numbers: Span, to: Positive) {
     every pair: Int {
       if 0 <= pair - to < numbers.size() {
         (old job.after).carried(pair) is :dead
-          and job.after.carried(pair) == Run.live(feeder, numbers).carried(pair - to + 1)
+          and job.after.carried(pair)
+            == Run.live(FeederRange { feeder, numbers }).carried(pair - to + 1)
       } else {
         job.after.carried(pair) == (old job.after).carried(pair)
       }
@@ -253,7 +254,7 @@ spec fn Change.reports_damage(self, pair: Int, content: Content) -> Bool {
 }
 
 spec fn Change.brings_in(self, line: FeederPair) -> Bool {
-  self is :connect(feeder, numbers, _) and Run.live(feeder, numbers).has(line)
+  self is :connect(feeder, numbers, _) and FeederRange { feeder, numbers }.has(line)
 }
 
 spec fn Change.renamed(self, content: Content) -> Content {
@@ -277,7 +278,7 @@ spec fn Change.is_made(self, before: Cable, after: Cable) -> Bool {
   every pair: Int {
     after.carried(pair) == match self {
       :connect(feeder, numbers, to) if @lays_on(pair) =>
-        Run.live(feeder, numbers).carried(pair - to + 1)
+        Run.live(FeederRange { feeder, numbers }).carried(pair - to + 1)
       :move(from, to) if @lays_on(pair) => before.carried(from.first + pair - to)
       :recount(recount) => recount.renamed(before.carried(pair))
       else => if @lifts(pair) or @clears(pair) { :dead } else { before.carried(pair) }
@@ -324,7 +325,7 @@ spec fn Change.asks_for(self, step: Step, cable: Cable) -> Bool {
   match (self, step) {
     (:cut(_), :cut(_, source)) => @lifts(source)
     (:connect(feeder, numbers, to), :connect(line, target)) =>
-      Run.live(feeder, numbers).carried(target - to + 1) == :live(line)
+      Run.live(FeederRange { feeder, numbers }).carried(target - to + 1) == :live(line)
     (:move(from, to), :move(_, source, target)) =>
       @lifts(source) and target - to == source - from.first
     (:repair(items), _) => repairs.asks_for(step, cable, items)

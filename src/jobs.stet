@@ -1,9 +1,8 @@
 // A splicing job: its work list, and the cable that the list leaves. The cable only changes along
 // with a step in the list, so the two can't disagree.
 import ./cables { Cable }
-import ./labels
-import ./recounts { FeederRange, Recount }
-import ./runs { Content, FeederPair }
+import ./recounts { Recount }
+import ./runs { Content, FeederPair, FeederRange }
 import ./spans { Positive, Span, covers }
 
 pub type Step =
@@ -116,7 +115,7 @@ pub Refusal is Shown {
       }
       :taken_spare(pair) =>
         "an earlier repair took pair {pair} as a spare, so name all of the damage in one repair"
-      :none_carried(lines) => "this cable doesn't carry any of {labels.format_range(lines)}"
+      :none_carried(lines) => "this cable doesn't carry any of {lines}"
       :same_range => "the old and new ranges are the same"
     }
   }

@@ -1,3 +1,5 @@
+import ./labels
+
 fn new_job() -> Job { Job(Cable(6, labels.parse("7,1-4;DEAD,2"))) }
 fn line_of(feeder: Str, number: Positive) -> FeederPair { FeederPair { feeder, number } }
 

@@ -1,7 +1,6 @@
 // Reads and writes count labels, such as 12,101-150;DEAD,25;7,1-25. This is only their spelling.
 // Whether a label suits a cable is decided in cables.stet.
-import ./recounts { FeederRange }
-import ./runs { FeederPair, Run }
+import ./runs { FeederPair, FeederRange, Run }
 import ./spans { Positive, Span }
 
 pub const dead_word = "DEAD"
@@ -64,14 +63,14 @@ fn parse_run(text: Str) -> Run {
   } else if feeder == bad_word {
     :bad(parse_number(numbers) catch :bad_number { fail Mistake.uncounted_bad })
   } else {
-    :live(feeder, parse_span(numbers))
+    :live(FeederRange { feeder, numbers: parse_span(numbers) })
   }
 }
 
 // Reads one feeder pair, such as "12,117".
 pub fn parse_feeder_pair(text: Str) -> FeederPair? {
   run = parse_run(text) catch _ { return none }
-  :live(feeder, numbers) = run else return none
+  :live(FeederRange { feeder, numbers }) = run else return none
   if numbers.size() == 1 { FeederPair { feeder, number: numbers.first } } else { none }
 }
 
@@ -92,10 +91,8 @@ fn format_run(run: Run) -> Text {
   match run {
     :dead(count) => "{dead_word},{count}"
     :bad(count) => "{bad_word},{count}"
-    :live(feeder, numbers) => "{feeder},{numbers.first}-{numbers.last}"
+    :live(lines) => lines.text()
   }
 }
-
-pub fn format_range(lines: FeederRange) -> Text { format_run(lines.run()) }
 
 pub fn format(label: [Run]) -> Text { label.map(run => format_run(run)).join(";") }

@@ -1,8 +1,8 @@
 test "reads the spec's label" {
   expect parse("12,101-150;DEAD,25;7,1-25") == [
-    :live("12", Span { first: 101, last: 150 }),
+    :live(FeederRange { feeder: "12", numbers: Span { first: 101, last: 150 } }),
     :dead(25),
-    :live("7", Span { first: 1, last: 25 }),
+    :live(FeederRange { feeder: "7", numbers: Span { first: 1, last: 25 } }),
   ]
 }
 
@@ -43,7 +43,8 @@ test "a mistake is named, with the run that has it" {
 test "what's written reads back the same" (count: Positive, number: u16, spans: List<Span>) {
   var label: List<Run> = [:dead(count), :bad(count)]
   for at, span in spans {
-    label.push(:live(if at % 2 == 0 { "{number}" } else { "PG{number}" }, span))
+    feeder = if at % 2 == 0 { "{number}" } else { "PG{number}" }
+    label.push(:live(FeederRange { feeder, numbers: span }))
   }
 
   expect parse(format(label)) == label

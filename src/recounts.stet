@@ -1,31 +1,8 @@
 // A recount, which gives a range of feeder pairs new names when their count is thrown upstream.
-import ./runs { Content, FeederPair, Run }
+import ./runs { Content, FeederPair, FeederRange }
 import ./spans { Span }
 
-// Some of one feeder's pairs, such as 12,101-150, wherever they are in a cable.
-pub data FeederRange { feeder: Text, numbers: Span }
-
-pub spec fn FeederRange.has(self, line: FeederPair) -> Bool {
-  line.feeder == @feeder and @numbers.has(line.number)
-}
-
-pub fn FeederRange.run(self) -> Run { :live(@feeder, @numbers) }
-
-// Returns the part of this range that a run carries, if there is any.
-pub fn FeederRange.part_in(self, run: Run) -> FeederRange? {
-  claim every line: FeederPair {
-    (result is some(part) and part.has(line)) == (@has(line) and run.has(line))
-  }
-
-  :live(feeder, numbers) = run else return none
-  first = max(@numbers.first, numbers.first)
-  last = min(@numbers.last, numbers.last)
-  if first > last or feeder != @feeder { return none }
-  FeederRange { feeder, numbers: Span { first, last } }
-}
-
-pub data Recount { from: FeederRange, to: FeederRange }
-  where from.numbers.size() == to.numbers.size()
+pub data Recount { from: FeederRange, to: FeederRange } where from.size() == to.size()
 
 // What a recount means: what a pair carries after it, if it carried `content` before.
 pub spec fn Recount.renamed(self, content: Content) -> Content {

@@ -2,7 +2,7 @@
 // on whole runs until it's sure to succeed, so naming a huge range costs nothing.
 import ./cables { Cable }
 import ./jobs { Job, Refusal, Step }
-import ./runs { Content, FeederPair, Run }
+import ./runs { Content, FeederPair, FeederRange }
 import ./spans { Positive, Span, is_rising, total_size }
 
 // Some of the cable's pairs, by their own numbers or by the feeder pairs that they carry.
@@ -11,7 +11,7 @@ pub type Item = pairs(Span) | lines(feeder: Text, numbers: Span)
 spec fn Item.names(self, pair: Int, content: Content) -> Bool {
   match self {
     :pairs(pairs) => pairs.has(pair)
-    :lines(feeder, numbers) => content is :live(line) and Run.live(feeder, numbers).has(line)
+    :lines(feeder, numbers) => content is :live(line) and FeederRange { feeder, numbers }.has(line)
   }
 }
 
@@ -64,7 +64,9 @@ spec fn is_ruled_out_by(reason: Refusal, cable: Cable, items: [Item]) -> Bool {
     :past_the_end(size) =>
       size == cable.size and items.any(item => item is :pairs(pairs) and pairs.last > size)
     :not_carried(line) => not cable.has(line)
-      and items.any(item => item is :lines(feeder, numbers) and Run.live(feeder, numbers).has(line))
+      and items.any(
+        item => item is :lines(feeder, numbers) and FeederRange { feeder, numbers }.has(line)
+      )
     :too_few_spares(needed, available) => needed > available
       and needed == move_count(cable, items)
       and available == spare_count(cable, items)
@@ -124,7 +126,9 @@ fn mark_lines(edit marked: Cable, cable: Cable, feeder: Text, numbers: Span) {
   claim marked.size == cable.size
   claim succeeds == item.is_in(cable)
   claim if fails Refusal(reason) {
-    reason is :not_carried(line) and Run.live(feeder, numbers).has(line) and not cable.has(line)
+    reason is :not_carried(line)
+      and FeederRange { feeder, numbers }.has(line)
+      and not cable.has(line)
   }
 
   claim if succeeds {

@@ -66,8 +66,7 @@ pub fn list_work<E>(job: Job, color_table: ColorTable, print: fn(Str) fails E) {
         print("{index + 1}. Remove the damage tag")
         print("     at   {location(job.before, color_table, at)}")
       }
-      :recount(Recount { from, to }) =>
-        print("{index + 1}. Recount {labels.format_range(from)} as {labels.format_range(to)}")
+      :recount(Recount { from, to }) => print("{index + 1}. Recount {from} as {to}")
     }
   }
 }

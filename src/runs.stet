@@ -1,17 +1,43 @@
-// The pieces that a label is made of: feeder pairs, and runs of them.
+// The pieces that a label is made of: feeder pairs, ranges of them, and runs.
 import ./spans { Positive, Span }
 
 // One pair of an upstream cable, such as pair 117 of feeder 12.
 pub data FeederPair { feeder: Text, number: Positive }
 
+// Some of one feeder's pairs, such as 12,101-150, wherever they are in a cable.
+pub data FeederRange { feeder: Text, numbers: Span }
+
 // What one of a cable's pairs carries. A bad pair has no line either, but it's damaged, so only a
 // dead one can be given a line.
 pub type Content = dead | bad | live(line: FeederPair)
 
-// Some neighboring pairs of a cable, which carry nothing, or a span of one feeder's pairs in order.
-pub type Run = dead(count: Positive) | bad(count: Positive) | live(feeder: Text, numbers: Span)
+// Some neighboring pairs of a cable, which carry nothing, or a range of feeder pairs in order.
+pub type Run = dead(count: Positive) | bad(count: Positive) | live(lines: FeederRange)
 
 pub type Kind = dead | bad | live
+
+pub fn FeederRange.of_one(line: FeederPair) -> FeederRange {
+  FeederRange { feeder: line.feeder, numbers: Span { first: line.number, last: line.number } }
+}
+
+pub fn FeederRange.size(self) -> Positive { @numbers.size() }
+
+pub spec fn FeederRange.has(self, line: FeederPair) -> Bool {
+  line.feeder == @feeder and @numbers.has(line.number)
+}
+
+// Returns the part of this range that a run carries, if there is any.
+pub fn FeederRange.part_in(self, run: Run) -> FeederRange? {
+  claim every line: FeederPair {
+    (result is some(part) and part.has(line)) == (@has(line) and run.has(line))
+  }
+
+  :live(FeederRange { feeder, numbers }) = run else return none
+  first = max(@numbers.first, numbers.first)
+  last = min(@numbers.last, numbers.last)
+  if first > last or feeder != @feeder { return none }
+  FeederRange { feeder, numbers: Span { first, last } }
+}
 
 pub spec fn Content.kind(self) -> Kind {
   match self {
@@ -30,7 +56,7 @@ pub fn Run.kind(self) -> Kind {
   match self {
     :dead(_) => :dead
     :bad(_) => :bad
-    :live(..) => :live
+    :live(_) => :live
   }
 }
 
@@ -39,7 +65,7 @@ pub fn Run.of_one(content: Content) -> Run {
   match content {
     :dead => :dead(1)
     :bad => :bad(1)
-    :live(FeederPair { feeder, number }) => :live(feeder, Span { first: number, last: number })
+    :live(line) => :live(FeederRange.of_one(line))
   }
 }
 
@@ -47,11 +73,11 @@ pub fn Run.size(self) -> Positive {
   // The claims about labels count by this too, so it's tied here to what a run says.
   claim match self {
     :dead(count) | :bad(count) => result == count
-    :live(..) => every place: Int { (@carried(place) is :live(_)) == (1 <= place <= result) }
+    :live(_) => every place: Int { (@carried(place) is :live(_)) == (1 <= place <= result) }
   }
 
   match self {
-    :live(_, numbers) => numbers.size()
+    :live(lines) => lines.size()
     :dead(count) | :bad(count) => count
   }
 }
@@ -59,24 +85,20 @@ pub fn Run.size(self) -> Positive {
 // What the run's pair at `place` carries, counting from 1. A place outside the run counts as dead.
 pub spec fn Run.carried(self, place: Int) -> Content {
   if self is :bad(count) and 1 <= place <= count { return :bad }
-  :live(feeder, numbers) = self else return :dead
+  :live(FeederRange { feeder, numbers }) = self else return :dead
   number = numbers.first + place - 1
   if numbers.first <= number <= numbers.last { :live(FeederPair { feeder, number }) } else { :dead }
 }
 
-pub spec fn Run.has(self, line: FeederPair) -> Bool {
-  self is :live(feeder, numbers)
-    and feeder == line.feeder
-    and numbers.first <= line.number <= numbers.last
-}
+pub spec fn Run.has(self, line: FeederPair) -> Bool { self is :live(lines) and lines.has(line) }
 
 // Where a feeder pair is in a run that has it, counting from 1.
 pub fn Run.place_of(self, line: FeederPair) -> Positive {
   proved require @has(line)
   claim @carried(result) == :live(line)
 
-  :live(_, numbers) = self else panic("a dead run has no feeder pairs")
-  line.number - numbers.first + 1
+  :live(lines) = self else panic("a dead run has no feeder pairs")
+  line.number - lines.numbers.first + 1
 }
 
 // The `count` pairs of this run that follow its first `skipped`.
@@ -88,9 +110,9 @@ pub fn Run.part(self, skipped: Int, count: Positive) -> Run {
   }
 
   if self is :bad(_) { return :bad(count) }
-  :live(feeder, numbers) = self else return :dead(count)
+  :live(FeederRange { feeder, numbers }) = self else return :dead(count)
   first = numbers.first + skipped
-  :live(feeder, Span { first, last: first + (count - 1) })
+  :live(FeederRange { feeder, numbers: Span { first, last: first + (count - 1) } })
 }
 
 // Returns a feeder pair that both runs carry, if there is one.
@@ -100,17 +122,20 @@ pub fn Run.shared_with(self, other: Run) -> FeederPair? {
     every line: FeederPair { not (@has(line) and other.has(line)) }
   }
 
-  (:live(feeder, ours), :live(other_feeder, theirs)) = (self, other) else return none
-  number = max(ours.first, theirs.first)
-  if number > min(ours.last, theirs.last) or feeder != other_feeder { return none }
-  FeederPair { feeder, number }
+  (:live(ours), :live(theirs)) = (self, other) else return none
+  number = max(ours.numbers.first, theirs.numbers.first)
+  if number > min(ours.numbers.last, theirs.numbers.last) or ours.feeder != theirs.feeder {
+    return none
+  }
+
+  FeederPair { feeder: ours.feeder, number }
 }
 
 // Neighbors merge only if both are dead, both are bad or they continue one feeder's numbering.
 pub spec fn may_merge(earlier: Run, later: Run) -> Bool {
   match (earlier, later) {
     (:dead(_), :dead(_)) | (:bad(_), :bad(_)) => true
-    (:live(a, a_numbers), :live(b, b_numbers)) => a == b and b_numbers.first == a_numbers.last + 1
+    (:live(a), :live(b)) => a.feeder == b.feeder and b.numbers.first == a.numbers.last + 1
     else => false
   }
 }
@@ -130,9 +155,13 @@ pub fn Run.merged_with(self, next: Run) -> Run? {
   match (self, next) {
     (:dead(ours), :dead(theirs)) => Run.dead(ours + theirs)
     (:bad(ours), :bad(theirs)) => Run.bad(ours + theirs)
-    (:live(feeder, ours), :live(next_feeder, theirs)) => {
-      if theirs.first - 1 != ours.last or feeder != next_feeder { return none }
-      Run.live(feeder, Span { first: ours.first, last: theirs.last })
+    (:live(ours), :live(theirs)) => {
+      if theirs.numbers.first - 1 != ours.numbers.last or ours.feeder != theirs.feeder {
+        return none
+      }
+
+      numbers = Span { first: ours.numbers.first, last: theirs.numbers.last }
+      Run.live(FeederRange { ..ours, numbers })
     }
     else => none
   }
@@ -140,4 +169,8 @@ pub fn Run.merged_with(self, next: Run) -> Run? {
 
 pub FeederPair is Shown {
   fn text(self) -> Text { "{@feeder},{@number}" }
+}
+
+pub FeederRange is Shown {
+  fn text(self) -> Text { "{@feeder},{@numbers.first}-{@numbers.last}" }
 }
