@@ -198,8 +198,8 @@ pub fn Cable.content_of(self, pair: Positive) -> Content {
     if pair - passed <= run.size() {
       proof later_runs_change_nothing(@label, at + 1)
       if run is :bad(_) { return :bad }
-      :live(FeederRange { feeder, numbers }) = run else return :dead
-      return :live(FeederPair { feeder, number: numbers.first + (pair - passed - 1) })
+      :live(lines) = run else return :dead
+      return :live(lines.line_at(pair - passed - 1))
     }
 
     passed += run.size()

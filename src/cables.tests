@@ -1,10 +1,9 @@
 import ./labels
+import ./testing/samples { line_of, range_of, span }
 
 const largest = Int.max_value()
 
 fn cable_of(size: Positive, label: Str) -> Cable { Cable(size, labels.parse(label)) }
-fn line_of(feeder: Str, number: Positive) -> FeederPair { FeederPair { feeder, number } }
-fn span(first: Positive, last: Positive) -> Span { Span { first, last } }
 
 test "decodes the spec's label in both directions" {
   cable = cable_of(100, "12,101-150;DEAD,25;7,1-25")
@@ -104,10 +103,6 @@ test "comparing two cables splits their pairs at the ends of either's runs" {
   expect compare(before, after, was: :live, now: :bad) == [span(5, 6), span(7, 8)]
   expect compare(before, after, was: :dead, now: :dead) == [span(1, 1), span(3, 3), span(10, 10)]
   expect compare(before, after, was: :bad, now: :bad).is_empty()
-}
-
-fn range_of(feeder: Str, first: Positive, last: Positive) -> FeederRange {
-  FeederRange { feeder, numbers: span(first, last) }
 }
 
 test "a recount can split a run, reach over several and let them merge" {

@@ -10,7 +10,7 @@ import ./spans { Positive, Span }
 // `to` is the first of the cable's pairs that the lines go to, and the rest follow in order.
 pub type Change =
   | cut(from: Span)
-  | connect(feeder: Text, numbers: Span, to: Positive)
+  | connect(lines: FeederRange, to: Positive)
   | move(from: Span, to: Positive)
   | repair(items: List<Item>)
   | clear(pairs: Span)
@@ -22,37 +22,37 @@ pub table Mistake | advice: Str {
   ends_too_high   | "the new range would end at a number that's too large"
 }
 
-// Reads where `count` lines go, as in "51" or "51-53", and returns the first pair.
+// Reads where `count` lines go, as in "51" or "51-53", and returns the first number.
 fn parse_target(text: Str, count: Positive) -> Positive {
   target = labels.parse_span(text)
   if text.has('-') and target.size() != count { fail Mistake.uneven }
   target.first
 }
 
-// Reads a feeder's name and a span of its pairs, as in "7,26-28".
-fn parse_lines(text: Str) -> (Text, Span) {
-  (name, some(range)) = text.cut(',') else fail Mistake.not_a_change
+// Reads the feeder's name in "7,26-28", and returns it with the text of its numbers.
+fn split_feeder(text: Str) -> (Text, Str) {
+  (name, some(numbers)) = text.cut(',') else fail Mistake.not_a_change
   feeder = labels.parse_feeder(name)
   if labels.is_reserved(feeder) { fail Mistake.not_a_change }
-  (feeder, labels.parse_span(range))
+  (feeder, numbers)
+}
+
+fn parse_lines(text: Str) -> FeederRange {
+  (feeder, numbers) = split_feeder(text)
+  FeederRange { feeder, numbers: labels.parse_span(numbers) }
 }
 
 fn parse_item(text: Str) -> Item {
-  if not text.has(',') { return :pairs(labels.parse_span(text)) }
-  (feeder, numbers) = parse_lines(text)
-  :lines(feeder, numbers)
+  if text.has(',') { :lines(parse_lines(text)) } else { :pairs(labels.parse_span(text)) }
 }
 
 // Reads a recount's two sides, as in "12,101-150" and "14,1" or "14,1-50".
 fn parse_recount(old_text: Str, new_text: Str) -> Recount {
-  (feeder, numbers) = parse_lines(old_text)
-  (new_feeder, written) = parse_lines(new_text)
-  if new_text.has('-') and written.size() != numbers.size() { fail Mistake.uneven }
-  last = written.first.checked_add(numbers.size() - 1) else fail Mistake.ends_too_high
-  Recount {
-    from: FeederRange { feeder, numbers },
-    to: FeederRange { feeder: new_feeder, numbers: Span { first: written.first, last } },
-  }
+  from = parse_lines(old_text)
+  (feeder, target) = split_feeder(new_text)
+  first = parse_target(target, from.size())
+  last = first.checked_add(from.size() - 1) else fail Mistake.ends_too_high
+  Recount { from, to: FeederRange { feeder, numbers: Span { first, last } } }
 }
 
 pub fn parse(text: Str) -> Change {
@@ -60,9 +60,9 @@ pub fn parse(text: Str) -> Change {
   words = lower.words().list()
   match words {
     ["cut", pairs] => :cut(labels.parse_span(pairs))
-    ["connect", lines, "to", target] => {
-      (feeder, numbers) = parse_lines(lines)
-      :connect(feeder, numbers, parse_target(target, numbers.size()))
+    ["connect", range, "to", target] => {
+      lines = parse_lines(range)
+      :connect(lines, parse_target(target, lines.size()))
     }
     ["move", pairs, "to", target] => {
       from = labels.parse_span(pairs)
@@ -103,53 +103,50 @@ fn cut(edit job: Job, from: Span) {
   for done in 0..from.size() { job.cut(from.first + done) }
 }
 
-fn connect(edit job: Job, feeder: Text, numbers: Span, to: Positive) {
+fn connect(edit job: Job, lines: FeederRange, to: Positive) {
   claim job.before == old job.before
-  claim if fails Refusal(reason) {
-    Change.connect(feeder, numbers, to).is_stopped_by(reason, old job)
-  }
+  claim if fails Refusal(reason) { Change.connect(lines, to).is_stopped_by(reason, old job) }
 
-  claim if succeeds { Change.connect(feeder, numbers, to).adds_steps(old job, job) }
+  claim if succeeds { Change.connect(lines, to).adds_steps(old job, job) }
 
   // It's accepted exactly when it fits on dead pairs, and the cable has none of its lines yet.
-  spec last = to + numbers.last - numbers.first
+  spec last = to + lines.numbers.last - lines.numbers.first
   claim succeeds
     == (last <= (old job.after).size and every pair: Int {
       match (old job.after).carried(pair) {
         :dead => true
         :bad => not (to <= pair <= last)
-        :live(line) => not (to <= pair <= last) and not FeederRange { feeder, numbers }.has(line)
+        :live(line) => not (to <= pair <= last) and not lines.has(line)
       }
     })
 
   // The feeder's pairs go in order onto pairs that were dead, and no others change.
   claim if succeeds {
     every pair: Int {
-      if 0 <= pair - to < numbers.size() {
+      if 0 <= pair - to < lines.size() {
         (old job.after).carried(pair) is :dead
-          and job.after.carried(pair)
-            == Run.live(FeederRange { feeder, numbers }).carried(pair - to + 1)
+          and job.after.carried(pair) == Run.live(lines).carried(pair - to + 1)
       } else {
         job.after.carried(pair) == (old job.after).carried(pair)
       }
     }
   }
 
-  check_fits(job, to, numbers.size())
-  for done in 0..numbers.size() {
+  check_fits(job, to, lines.size())
+  for done in 0..lines.size() {
     // There's a step for each line so far. The prover is slow to find this by itself.
     invariant job.steps.size == (old job.steps).size + done
       and every at in (old job.steps).size..job.steps.size {
-        Change.connect(feeder, numbers, to).asks_for(job.steps[at], old job.after)
+        Change.connect(lines, to).asks_for(job.steps[at], old job.after)
       }
 
     invariant every pair: Int {
-      if (old job.after).carried(pair) is :live(line) and line.feeder == feeder {
-        not (numbers.first <= line.number < numbers.first + done)
+      if (old job.after).carried(pair) is :live(line) and line.feeder == lines.feeder {
+        not (lines.numbers.first <= line.number < lines.numbers.first + done)
       }
     }
 
-    job.connect(FeederPair { feeder, number: numbers.first + done }, to + done)
+    job.connect(lines.line_at(done), to + done)
   }
 }
 
@@ -242,7 +239,8 @@ spec fn Change.lifts(self, pair: Int) -> Bool {
 }
 
 spec fn Change.lays_on(self, pair: Int) -> Bool {
-  self is :connect(_, span, to) | :move(span, to) and 0 <= pair - to <= span.last - span.first
+  self is :connect(FeederRange { numbers: span, .. }, to) | :move(span, to)
+    and 0 <= pair - to <= span.last - span.first
 }
 
 spec fn Change.clears(self, pair: Int) -> Bool {
@@ -254,7 +252,7 @@ spec fn Change.reports_damage(self, pair: Int, content: Content) -> Bool {
 }
 
 spec fn Change.brings_in(self, line: FeederPair) -> Bool {
-  self is :connect(feeder, numbers, _) and FeederRange { feeder, numbers }.has(line)
+  self is :connect(lines, _) and lines.has(line)
 }
 
 spec fn Change.renamed(self, content: Content) -> Content {
@@ -264,7 +262,7 @@ spec fn Change.renamed(self, content: Content) -> Content {
 spec fn Change.highest_pair(self) -> Int {
   match self {
     :cut(pairs) | :clear(pairs) => pairs.last
-    :connect(_, numbers, to) => to + numbers.last - numbers.first
+    :connect(lines, to) => to + lines.numbers.last - lines.numbers.first
     :move(from, to) => max(from.last, to + from.last - from.first)
     :repair(_) => 0  // A repair's items have their own rules.
     :recount(_) => 0
@@ -277,8 +275,7 @@ spec fn Change.is_made(self, before: Cable, after: Cable) -> Bool {
 
   every pair: Int {
     after.carried(pair) == match self {
-      :connect(feeder, numbers, to) if @lays_on(pair) =>
-        Run.live(FeederRange { feeder, numbers }).carried(pair - to + 1)
+      :connect(lines, to) if @lays_on(pair) => Run.live(lines).carried(pair - to + 1)
       :move(from, to) if @lays_on(pair) => before.carried(from.first + pair - to)
       :recount(recount) => recount.renamed(before.carried(pair))
       else => if @lifts(pair) or @clears(pair) { :dead } else { before.carried(pair) }
@@ -324,8 +321,8 @@ spec fn Change.is_stopped_by(self, reason: Refusal, job: Job) -> Bool {
 spec fn Change.asks_for(self, step: Step, cable: Cable) -> Bool {
   match (self, step) {
     (:cut(_), :cut(_, source)) => @lifts(source)
-    (:connect(feeder, numbers, to), :connect(line, target)) =>
-      Run.live(FeederRange { feeder, numbers }).carried(target - to + 1) == :live(line)
+    (:connect(lines, to), :connect(line, target)) =>
+      Run.live(lines).carried(target - to + 1) == :live(line)
     (:move(from, to), :move(_, source, target)) =>
       @lifts(source) and target - to == source - from.first
     (:repair(items), _) => repairs.asks_for(step, cable, items)
@@ -337,7 +334,8 @@ spec fn Change.asks_for(self, step: Step, cable: Cable) -> Bool {
 
 spec fn Change.step_count(self, cable: Cable) -> Int {
   match self {
-    :cut(span) | :connect(_, span, _) | :move(span, _) | :clear(span) => span.last - span.first + 1
+    :cut(span) | :connect(FeederRange { numbers: span, .. }, _) | :move(span, _) | :clear(span) =>
+      span.last - span.first + 1
     :repair(items) => repairs.step_count(cable, items)
     :recount(_) => 1
   }
@@ -365,7 +363,7 @@ fn make(edit job: Job, change: Change) {
 
   match change {
     :cut(from) => cut(edit job, from)
-    :connect(feeder, numbers, to) => connect(edit job, feeder, numbers, to)
+    :connect(lines, to) => connect(edit job, lines, to)
     :move(from, to) => move(edit job, from, to)
     :repair(items) => repairs.repair(edit job, items)
     :clear(pairs) => clear(edit job, pairs)

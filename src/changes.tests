@@ -1,4 +1,4 @@
-fn span(first: Positive, last: Positive) -> Span { Span { first, last } }
+import ./testing/samples { range_of, span }
 
 fn spliced(changes: [Change]) -> Text {
   labels.format(plan(Cable(10, labels.parse("7,1-4;8,1-2;DEAD,4")), changes).after.label)
@@ -10,7 +10,7 @@ fn refusal_of(change: Change) -> Refusal? {
 }
 
 expect spliced([:cut(span(4, 6))]) == "7,1-3;DEAD,7"
-expect spliced([:connect("8", span(3, 4), 7)]) == "7,1-4;8,1-4;DEAD,2"
+expect spliced([:connect(range_of("8", 3, 4), 7)]) == "7,1-4;8,1-4;DEAD,2"
 expect spliced([:move(span(4, 5), 9)]) == "7,1-3;DEAD,2;8,2-2;DEAD,2;7,4-4;8,1-1"
 
 test "lines can move up or down into their own span" {
@@ -42,8 +42,8 @@ test "a change has to fit in the cable" {
     Change.move(span(1, 2), 10),
     Change.move(span(1, 2), largest),
     Change.move(span(11, 11), 7),
-    Change.connect("9", span(1, 5), 7),
-    Change.connect("9", span(1, largest), largest),
+    Change.connect(range_of("9", 1, 5), 7),
+    Change.connect(range_of("9", 1, largest), largest),
     Change.clear(span(10, 11)),
     Change.clear(span(1, largest)),
   )
@@ -56,7 +56,7 @@ test "a splice at the far end of the largest cable doesn't overflow" {
   cable = Cable(largest, labels.parse("7,{largest};DEAD,{largest - 1}"))
   job = plan(cable, [
     :move(span(1, 1), largest),
-    :connect("7", span(largest - 1, largest - 1), largest - 1),
+    :connect(range_of("7", largest - 1, largest - 1), largest - 1),
   ])
   expect labels.format(job.after.label) == "DEAD,{largest - 2};7,{largest - 1}-{largest}"
 }
@@ -70,7 +70,7 @@ test "a refusal says which change it's for" {
 
 expect parse("cut 7") == :cut(span(7, 7))
 expect parse(" MOVE  10-12 To 51 ") == :move(span(10, 12), 51)
-expect parse("connect pg7,26-28 to 51-53") == :connect("PG7", span(26, 28), 51)
+expect parse("connect pg7,26-28 to 51-53") == :connect(range_of("PG7", 26, 28), 51)
 expect parse("Clear 10-12") == :clear(span(10, 12))
 expect parse(each("clear", "clear 1 2", "repair")) fails Mistake.not_a_change
 expect parse("clear 7,3") fails labels.Mistake.bad_number
@@ -81,8 +81,8 @@ test "a repair's item is a feeder's if it has a comma" {
   expect parse(" Repair 10-12  40 07,3-4 pg1,9") == :repair([
     :pairs(span(10, 12)),
     :pairs(span(40, 40)),
-    :lines("7", span(3, 4)),
-    :lines("PG1", span(9, 9)),
+    :lines(range_of("7", 3, 4)),
+    :lines(range_of("PG1", 9, 9)),
   ])
   expect parse("repair 1 {each("DEAD,3", "bad,3", "BAD,3-4")}") fails Mistake.not_a_change
   expect parse(

@@ -1,7 +1,7 @@
 import ./labels
+import ./testing/samples { line_of }
 
 fn new_job() -> Job { Job(Cable(6, labels.parse("7,1-4;DEAD,2"))) }
-fn line_of(feeder: Str, number: Positive) -> FeederPair { FeederPair { feeder, number } }
 
 test "each step is listed, and changes the label" {
   var job = new_job()

@@ -6,12 +6,12 @@ import ./runs { Content, FeederPair, FeederRange }
 import ./spans { Positive, Span, is_rising, total_size }
 
 // Some of the cable's pairs, by their own numbers or by the feeder pairs that they carry.
-pub type Item = pairs(Span) | lines(feeder: Text, numbers: Span)
+pub type Item = pairs(Span) | lines(FeederRange)
 
 spec fn Item.names(self, pair: Int, content: Content) -> Bool {
   match self {
     :pairs(pairs) => pairs.has(pair)
-    :lines(feeder, numbers) => content is :live(line) and FeederRange { feeder, numbers }.has(line)
+    :lines(lines) => content is :live(line) and lines.has(line)
   }
 }
 
@@ -23,8 +23,8 @@ pub spec fn names(items: [Item], pair: Int, content: Content) -> Bool {
 spec fn Item.is_in(self, cable: Cable) -> Bool {
   match self {
     :pairs(pairs) => pairs.last <= cable.size
-    :lines(feeder, numbers) => every number in numbers.first..=numbers.last {
-      cable.has(FeederPair { feeder, number })
+    :lines(lines) => every number in lines.numbers.first..=lines.numbers.last {
+      cable.has(FeederPair { feeder: lines.feeder, number })
     }
   }
 }
@@ -63,10 +63,8 @@ spec fn is_ruled_out_by(reason: Refusal, cable: Cable, items: [Item]) -> Bool {
   match reason {
     :past_the_end(size) =>
       size == cable.size and items.any(item => item is :pairs(pairs) and pairs.last > size)
-    :not_carried(line) => not cable.has(line)
-      and items.any(
-        item => item is :lines(feeder, numbers) and FeederRange { feeder, numbers }.has(line)
-      )
+    :not_carried(line) =>
+      not cable.has(line) and items.any(item => item is :lines(lines) and lines.has(line))
     :too_few_spares(needed, available) => needed > available
       and needed == move_count(cable, items)
       and available == spare_count(cable, items)
@@ -120,15 +118,13 @@ pub spec fn asks_for(step: Step, cable: Cable, items: [Item]) -> Bool {
 }
 
 // Marks the pairs that carry these lines in `cable`, where they may be scattered over many runs.
-fn mark_lines(edit marked: Cable, cable: Cable, feeder: Text, numbers: Span) {
+fn mark_lines(edit marked: Cable, cable: Cable, lines: FeederRange) {
   proved require marked.size == cable.size
-  spec item = Item.lines(feeder, numbers)
+  spec item = Item.lines(lines)
   claim marked.size == cable.size
   claim succeeds == item.is_in(cable)
   claim if fails Refusal(reason) {
-    reason is :not_carried(line)
-      and FeederRange { feeder, numbers }.has(line)
-      and not cable.has(line)
+    reason is :not_carried(line) and lines.has(line) and not cable.has(line)
   }
 
   claim if succeeds {
@@ -139,26 +135,27 @@ fn mark_lines(edit marked: Cable, cable: Cable, feeder: Text, numbers: Span) {
   }
 
   var done = 0
-  while done < numbers.size() {
+  while done < lines.size() {
     invariant every pair: Int {
       is_done = cable.carried(pair) is :live(found)
-        and found.feeder == feeder
-        and 0 <= found.number - numbers.first < done
+        and found.feeder == lines.feeder
+        and 0 <= found.number - lines.numbers.first < done
       marked.carried(pair) == if is_done { :bad } else { (old marked).carried(pair) }
     }
 
-    line = FeederPair { feeder, number: numbers.first + done }
+    line = lines.line_at(done)
     run = cable.run_from(line) else fail Refusal.not_carried(line)
-    count = min(run.size(), numbers.size() - done)
+    count = min(run.size(), lines.size() - done)
     prove every number in line.number..line.number + count {
-      cable.has(FeederPair { feeder, number })
+      cable.has(FeederPair { feeder: lines.feeder, number })
     } by {
-      prove cable.carried(run.first + number - line.number) == :live(FeederPair { feeder, number })
+      prove cable.carried(run.first + number - line.number)
+        == :live(FeederPair { feeder: lines.feeder, number })
     }
 
     prove every pair: Int {
       if cable.carried(pair) is :live(found)
-          and found.feeder == feeder
+          and found.feeder == lines.feeder
           and 0 <= found.number - line.number < count {
         cable.carried(run.first + found.number - line.number) == cable.carried(pair)
       }
@@ -189,7 +186,7 @@ fn with_damage(cable: Cable, items: [Item]) -> Cable {
         if pairs.last > cable.size { fail Refusal.past_the_end(cable.size) }
         marked.mark_bad(pairs)
       }
-      :lines(feeder, numbers) => mark_lines(edit marked, cable, feeder, numbers)
+      :lines(lines) => mark_lines(edit marked, cable, lines)
     }
   }
 

@@ -26,6 +26,11 @@ pub spec fn FeederRange.has(self, line: FeederPair) -> Bool {
   line.feeder == @feeder and @numbers.has(line.number)
 }
 
+// The feeder pair at an offset into the range, counting from 0.
+pub fn FeederRange.line_at(self, offset: Int) -> FeederPair {
+  FeederPair { feeder: @feeder, number: @numbers.first + offset }
+}
+
 // Returns the part of this range that a run carries, if there is any.
 pub fn FeederRange.part_in(self, run: Run) -> FeederRange? {
   claim every line: FeederPair {
