@@ -77,7 +77,7 @@ fn append(edit label: List<Run>, take run: Run) {
 data Sighting { line: FeederPair, pair: Positive, run_end: Positive }
 
 // Looks in a label for any of the feeder pairs in `wanted`.
-fn search(label: [Run], wanted: Run) -> Sighting? {
+fn search(label: [Run], wanted: FeederRange) -> Sighting? {
   claim if result is some(found) {
     wanted.has(found.line) and carried_by(label, found.pair) == :live(found.line)
   }
@@ -98,7 +98,8 @@ fn search(label: [Run], wanted: Run) -> Sighting? {
   for at, run in label {
     invariant passed == total(label[..at])
 
-    if run.shared_with(wanted) is some(line) {
+    if wanted.part_in(run) is some(part) {
+      line = part.line_at(0)
       proof later_runs_change_nothing(label, at + 1)
       return Sighting { line, pair: passed + run.place_of(line), run_end: passed + run.size() }
     }
@@ -143,7 +144,7 @@ pub fn Cable.new(size: Positive, written: [Run]) -> Cable {
     invariant total(label) == total(written[..at]) and is_merged(label) and has_no_repeat(label)
     invariant every pair: Int { carried_by(label, pair) == carried_by(written[..at], pair) }
 
-    if search(label, run) is some(found) {
+    if run is :live(lines) and search(label, lines) is some(found) {
       // The repeat is real: the written label has this feeder pair here too.
       spec again = total(label) + run.place_of(found.line)
       proof later_runs_change_nothing(written, at)
@@ -172,7 +173,7 @@ pub fn Cable.find(self, line: FeederPair) -> Positive? {
     every pair: Int { @carried(pair) != :live(line) }
   }
 
-  search(@label, Run.of_one(:live(line)))?.pair
+  search(@label, FeederRange.of_one(line))?.pair
 }
 
 // Returns the cable's pairs from the one that carries a feeder pair to the end of its run.
@@ -183,7 +184,7 @@ pub fn Cable.run_from(self, line: FeederPair) -> Span? {
       and every pair in run.first..=run.last { @carried(pair).comes_after(line, pair - run.first) }
   }
 
-  found = try search(@label, Run.of_one(:live(line)))
+  found = try search(@label, FeederRange.of_one(line))
   Span { first: found.pair, last: found.run_end }
 }
 
@@ -281,7 +282,7 @@ pub fn Cable.mark_bad(edit self, pairs: Span) {
 pub fn Cable.has_any_of(self, lines: FeederRange) -> Bool {
   claim result == any pair: Int { @carried(pair) is :live(line) and lines.has(line) }
 
-  search(@label, :live(lines)) is not none
+  search(@label, lines) is not none
 }
 
 // Whether a recount would put the line on this pair, which keeps its name, on another pair too.
@@ -317,7 +318,7 @@ pub fn Cable.find_clash(self, recount: Recount) -> (Positive, FeederPair)? {
 
     kept = gained.part_in(run) else continue
     rivals = recount.reversed().new_names(kept.numbers)
-    if search(@label, :live(rivals)) is some(rival) {
+    if search(@label, rivals) is some(rival) {
       number = kept.numbers.first + (rival.line.number - rivals.numbers.first)
       line = FeederPair { feeder: kept.feeder, number }
       prove @carried(passed + run.place_of(line)) == :live(line)

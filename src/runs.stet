@@ -37,11 +37,10 @@ pub fn FeederRange.part_in(self, run: Run) -> FeederRange? {
     (result is some(part) and part.has(line)) == (@has(line) and run.has(line))
   }
 
-  :live(FeederRange { feeder, numbers }) = run else return none
-  first = max(@numbers.first, numbers.first)
-  last = min(@numbers.last, numbers.last)
-  if first > last or feeder != @feeder { return none }
-  FeederRange { feeder, numbers: Span { first, last } }
+  :live(lines) = run else return none
+  numbers = try @numbers.overlap(lines.numbers)
+  if lines.feeder != @feeder { return none }
+  FeederRange { ..self, numbers }
 }
 
 pub spec fn Content.kind(self) -> Kind {
@@ -118,22 +117,6 @@ pub fn Run.part(self, skipped: Int, count: Positive) -> Run {
   :live(FeederRange { feeder, numbers }) = self else return :dead(count)
   first = numbers.first + skipped
   :live(FeederRange { feeder, numbers: Span { first, last: first + (count - 1) } })
-}
-
-// Returns a feeder pair that both runs carry, if there is one.
-pub fn Run.shared_with(self, other: Run) -> FeederPair? {
-  claim if result is some(line) { @has(line) and other.has(line) }
-  claim if result is none {
-    every line: FeederPair { not (@has(line) and other.has(line)) }
-  }
-
-  (:live(ours), :live(theirs)) = (self, other) else return none
-  number = max(ours.numbers.first, theirs.numbers.first)
-  if number > min(ours.numbers.last, theirs.numbers.last) or ours.feeder != theirs.feeder {
-    return none
-  }
-
-  FeederPair { feeder: ours.feeder, number }
 }
 
 // Neighbors merge only if both are dead, both are bad or they continue one feeder's numbering.

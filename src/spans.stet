@@ -10,6 +10,18 @@ pub fn Span.size(self) -> Positive { @last - @first + 1 }
 
 pub spec fn Span.has(self, number: Int) -> Bool { @first <= number <= @last }
 
+// Returns the numbers that both spans have, if there are any.
+pub fn Span.overlap(self, other: Span) -> Span? {
+  claim every number: Int {
+    (result is some(both) and both.has(number)) == (@has(number) and other.has(number))
+  }
+
+  first = max(@first, other.first)
+  last = min(@last, other.last)
+  if first > last { return none }
+  Span { first, last }
+}
+
 pub spec fn covers(spans: [Span], number: Int) -> Bool { spans.any(span => span.has(number)) }
 
 pub spec fn total_size(spans: [Span]) -> Int { spans.sum(span => span.last - span.first + 1) }
@@ -44,8 +56,7 @@ pub fn lowest_shared(ours: [Span], theirs: [Span]) -> Positive? {
   var found: Positive? = none
   for span in ours {
     for other in theirs {
-      first = max(span.first, other.first)
-      if first <= min(span.last, other.last) { found = min(first, found else first) }
+      if span.overlap(other) is some(both) { found = min(both.first, found else both.first) }
     }
   }
 
