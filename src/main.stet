@@ -9,6 +9,7 @@ import ./jobs { Job }
 import ./labels
 import ./reports
 import ./spans { Positive }
+import ./wording
 
 // Decodes and rewrites a telephone cable's count label, such as '12,101-150;DEAD,25;7,1-25'.
 data Options {
@@ -63,9 +64,9 @@ fn find(cable: Cable, color_table: ColorTable, wanted: Str) -> Text {
 fn splice(cable: Cable, written: [Text]) -> Job {
   claim if succeeds { result.before == cable }
 
-  wanted = written.map(text => changes.parse(text) catch e {
+  wanted = written.map(text => wording.parse(text) catch e {
     advice = match e {
-      changes.Mistake(mistake) => mistake.advice
+      wording.Mistake(mistake) => mistake.advice
       labels.Mistake(mistake) => mistake.advice
     }
 

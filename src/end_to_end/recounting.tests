@@ -1,7 +1,7 @@
 // Worked cases for the recount change.
 import server/scenarios { run_command }
-import ../changes
 import ../testing/tool { failed, printed, spec_cable, with_tool }
+import ../wording
 
 test "recount renames a range of lines in one step" with scenarios {
   with_tool(() => {
@@ -107,7 +107,7 @@ test "a recount has to rename a line, and can't give two lines one name" with sc
 }
 
 test "a recount's wording is checked before the cable is" with scenarios {
-  not_a_change = changes.Mistake.not_a_change.advice
+  not_a_change = wording.Mistake.not_a_change.advice
   too_high = "the new range would end at a number that's too large"
   (change, advice) = each(
     ("recount 12,101-150 as 14,1-49", "the two ranges aren't the same length"),
