@@ -174,20 +174,20 @@ fn clear(edit job: Job, pairs: Span) {
   }
 }
 
-spec fn Change.lifts(self, pair: Int) -> Bool {
+pub spec fn Change.lifts(self, pair: Int) -> Bool {
   self is :cut(from) | :move(from, _) and from.first <= pair <= from.last
 }
 
-spec fn Change.lays_on(self, pair: Int) -> Bool {
+pub spec fn Change.lays_on(self, pair: Int) -> Bool {
   self is :connect(FeederRange { numbers: span, .. }, to) | :move(span, to)
     and 0 <= pair - to <= span.last - span.first
 }
 
-spec fn Change.clears(self, pair: Int) -> Bool {
+pub spec fn Change.clears(self, pair: Int) -> Bool {
   self is :clear(pairs) and pairs.first <= pair <= pairs.last
 }
 
-spec fn Change.reports_damage(self, pair: Int, content: Content) -> Bool {
+pub spec fn Change.reports_damage(self, pair: Int, content: Content) -> Bool {
   self is :repair(items) and repairs.names(items, pair, content)
 }
 
@@ -195,7 +195,7 @@ spec fn Change.brings_in(self, line: FeederPair) -> Bool {
   self is :connect(lines, _) and lines.has(line)
 }
 
-spec fn Change.renamed(self, content: Content) -> Content {
+pub spec fn Change.renamed(self, content: Content) -> Content {
   if self is :recount(recount) { recount.renamed(content) } else { content }
 }
 
@@ -210,7 +210,7 @@ spec fn Change.highest_pair(self) -> Int {
 }
 
 // The change is made whole here, where the code makes it a pair at a time.
-spec fn Change.is_made(self, before: Cable, after: Cable) -> Bool {
+pub spec fn Change.is_made(self, before: Cable, after: Cable) -> Bool {
   if self is :repair(items) { return repairs.is_made(before, after, items) }
 
   every pair: Int {
@@ -224,7 +224,7 @@ spec fn Change.is_made(self, before: Cable, after: Cable) -> Bool {
 }
 
 // Whether a change has to be accepted as the job's next.
-spec fn Change.is_allowed(self, job: Job) -> Bool {
+pub spec fn Change.is_allowed(self, job: Job) -> Bool {
   cable = job.after
   if self is :repair(items) { return repairs.is_allowed(job, items) }
   if self is :recount(recount) { return jobs.allows_recount(cable, recount) }
@@ -241,7 +241,7 @@ spec fn Change.is_allowed(self, job: Job) -> Bool {
 }
 
 // Whether the reason is true of the job, and is about a pair or a line that this change names.
-spec fn Change.is_stopped_by(self, reason: Refusal, job: Job) -> Bool {
+pub spec fn Change.is_stopped_by(self, reason: Refusal, job: Job) -> Bool {
   cable = job.after
   if self is :repair(items) { return repairs.is_stopped_by(reason, job, items) }
   if self is :recount(recount) { return reason.stops_recount(cable, recount) }
@@ -282,18 +282,18 @@ spec fn Change.step_count(self, cable: Cable) -> Int {
 }
 
 // Whether the job has the `earlier` one's steps, and then all of this change's.
-spec fn Change.adds_steps(self, earlier: Job, job: Job) -> Bool {
+pub spec fn Change.adds_steps(self, earlier: Job, job: Job) -> Bool {
   job.extends(earlier, @step_count(earlier.after))
     and every at in earlier.steps.size..job.steps.size { @asks_for(job.steps[at], earlier.after) }
 }
 
 // Only a repair takes spares, and no change gives one back.
-spec fn Change.adds_spares(self, earlier: Job, job: Job) -> Bool {
+pub spec fn Change.adds_spares(self, earlier: Job, job: Job) -> Bool {
   if self is :repair(_) { return repairs.adds_spares(earlier, job) }
   job.taken_spares == earlier.taken_spares
 }
 
-fn make(edit job: Job, change: Change) {
+pub fn make(edit job: Job, change: Change) {
   claim job.before == old job.before
   claim succeeds == change.is_allowed(old job)
   claim if fails Refusal(reason) { change.is_stopped_by(reason, old job) }
@@ -309,114 +309,4 @@ fn make(edit job: Job, change: Change) {
     :clear(pairs) => clear(edit job, pairs)
     :recount(recount) => job.recount(recount)
   }
-}
-
-// Whether the job comes of making these changes in order, and nothing else. Each was allowed in the
-// job that the last one left, and has its steps in the work list even if a later one undoes it.
-spec fn leads_to(cable: Cable, changes: [Change], job: Job) -> Bool {
-  change = changes.last()
-    else return job.after == cable and job.steps.is_empty() and job.taken_spares.is_empty()
-  any earlier: Job {
-    leads_to(cable, changes[..changes.size - 1], earlier)
-      and change.is_allowed(earlier)
-      and change.is_made(earlier.after, job.after)
-      and change.adds_steps(earlier, job)
-      and change.adds_spares(earlier, job)
-  }
-}
-
-// What a line is called once these changes' recounts have been made.
-spec fn name_after(changes: [Change], content: Content) -> Content {
-  claim result.kind() == content.kind()
-
-  change = changes.last() else return content
-  change.renamed(name_after(changes[..changes.size - 1], content))
-}
-
-// Whether a change says to cut, move or repair a pair that began with this line. A repair knows the
-// line by the name that it has by then.
-spec fn disturbs(changes: [Change], pair: Int, content: Content) -> Bool {
-  change = changes.last() else return false
-  earlier = changes[..changes.size - 1]
-  disturbs(earlier, pair, content)
-    or change.lifts(pair)
-    or change.reports_damage(pair, name_after(earlier, content))
-}
-
-// `index` is the change's place in the list, from 0.
-pub data RefusedChange { index: Size, refusal: Refusal }
-
-// Makes the changes in order, so each one sees the cable as the last one left it.
-pub fn plan(cable: Cable, changes: [Change]) -> Job {
-  claim never panics
-  claim terminates
-  claim if succeeds { result.before == cable and leads_to(cable, changes, result) }
-
-  // A splice is refused only if one of its changes has to be. It's the first of those that's named,
-  // and the crew is never given a false reason.
-  claim if fails RefusedChange { index, refusal } {
-    index < changes.size and any earlier: Job {
-      leads_to(cable, changes[..index], earlier)
-        and not changes[index].is_allowed(earlier)
-        and changes[index].is_stopped_by(refusal, earlier)
-    }
-  }
-
-  // Only a repair sends the crew to a pair that no change names, even to borrow it and put it back.
-  claim if succeeds and not changes.any(change => change is :repair(_)) {
-    every step in result.steps {
-      every pair: Int {
-        if step.touches(pair) {
-          changes.any(change => change.lifts(pair) or change.lays_on(pair) or change.clears(pair))
-        }
-      }
-    }
-  }
-
-  // Only a repair may use a dead pair without being told to put a line on it.
-  claim if succeeds and not changes.any(change => change is :repair(_)) {
-    every pair: Int {
-      if cable.carried(pair) is :dead and not changes.any(change => change.lays_on(pair)) {
-        result.after.carried(pair) is :dead
-      }
-    }
-  }
-
-  // A damaged pair stays BAD, and no step touches it, unless a change says to clear it.
-  claim if succeeds {
-    every pair: Int {
-      if cable.carried(pair) is :bad and not changes.any(change => change.clears(pair)) {
-        result.after.carried(pair) is :bad and every step in result.steps { not step.touches(pair) }
-      }
-    }
-  }
-
-  // A working line stays on its pair, and no step touches it, unless a change says to cut, move or
-  // repair that pair. Only a recount changes its name.
-  claim if succeeds {
-    every pair: Int {
-      had = cable.carried(pair)
-      if had is :live(_) and not disturbs(changes, pair, had) {
-        result.after.carried(pair) == name_after(changes, had)
-          and every step in result.steps { not step.touches(pair) }
-      }
-    }
-  }
-
-  var job = Job(cable)
-  for index, change in changes {
-    // So this job is the `earlier` one that the claims speak of.
-    invariant leads_to(cable, changes[..index], job)
-    invariant every pair: Int {
-      had = cable.carried(pair)
-      if had is :live(_) and not disturbs(changes[..index], pair, had) {
-        job.after.carried(pair) == name_after(changes[..index], had)
-          and every step in job.steps { not step.touches(pair) }
-      }
-    }
-
-    make(edit job, change) catch refusal { fail RefusedChange { index, refusal } }
-  }
-
-  job
 }

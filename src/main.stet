@@ -3,12 +3,12 @@ import cli
 import io
 import system
 import ./cables { Cable }
-import ./changes
 import ./colors { ColorTable }
 import ./jobs { Job }
 import ./labels
 import ./reports
 import ./spans { Positive }
+import ./splices
 import ./wording
 
 // Decodes and rewrites a telephone cable's count label, such as '12,101-150;DEAD,25;7,1-25'.
@@ -73,7 +73,7 @@ fn splice(cable: Cable, written: [Text]) -> Job {
     stop(:bad_input, "can't read the change \"{text}\": {advice}")
   })
 
-  changes.plan(cable, wanted) catch refused {
+  splices.plan(cable, wanted) catch refused {
     stop(:refused, "change {refused.index + 1}, \"{written[refused.index]}\": {refused.refusal}")
   }
 }

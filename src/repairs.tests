@@ -1,5 +1,5 @@
-import ./changes { RefusedChange }
 import ./labels
+import ./splices { RefusedChange }
 import ./wording
 
 const largest = Int.max_value()
@@ -7,7 +7,7 @@ const largest = Int.max_value()
 fn repaired(size: Positive, label: Str, items: Str) -> Text {
   cable = Cable(size, labels.parse(label))
   wanted = wording.parse("repair {items}")
-  job = changes.plan(cable, [wanted]) catch RefusedChange(refused) { fail refused.refusal }
+  job = splices.plan(cable, [wanted]) catch RefusedChange(refused) { fail refused.refusal }
   labels.format(job.after.label)
 }
 
@@ -77,11 +77,11 @@ test "the largest cable takes no longer, and doesn't overflow" {
 test "a taken spare is found at once in a huge range" {
   cable = Cable(largest, labels.parse("7,1;DEAD,{largest - 1}"))
   wanted = [wording.parse("repair 1"), wording.parse("repair 1-{largest - 1}")]
-  expect changes.plan(cable, wanted) fails RefusedChange { index: 1, refusal: :taken_spare(2) }
+  expect splices.plan(cable, wanted) fails RefusedChange { index: 1, refusal: :taken_spare(2) }
 }
 
 test "a pair that's been tagged and cleared can then be taken as a spare" {
   wanted = ["repair 1", "clear 1", "repair 2"].map(text => wording.parse(text))
-  job = changes.plan(Cable(4, labels.parse("7,1-2;DEAD,2")), wanted)
+  job = splices.plan(Cable(4, labels.parse("7,1-2;DEAD,2")), wanted)
   expect labels.format(job.after.label) == "7,2-2;BAD,1;7,1-1;DEAD,1"
 }

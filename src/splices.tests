@@ -1,4 +1,5 @@
 import ./labels
+import ./runs { FeederPair }
 import ./testing/samples { range_of, span }
 import ./wording
 
