@@ -1,8 +1,9 @@
 // The splice changes that a crew asks for, and how each becomes steps in a work list.
 import ./cables { Cable }
+import ./changes/recount
+import ./changes/repair { Item }
 import ./jobs { Job, Refusal, Step }
 import ./recounts { Recount }
-import ./repairs { Item }
 import ./runs { Content, FeederPair, FeederRange, Run }
 import ./spans { Positive, Span }
 
@@ -188,7 +189,7 @@ pub spec fn Change.clears(self, pair: Int) -> Bool {
 }
 
 pub spec fn Change.reports_damage(self, pair: Int, content: Content) -> Bool {
-  self is :repair(items) and repairs.names(items, pair, content)
+  self is :repair(items) and repair.names(items, pair, content)
 }
 
 spec fn Change.brings_in(self, line: FeederPair) -> Bool {
@@ -196,7 +197,7 @@ spec fn Change.brings_in(self, line: FeederPair) -> Bool {
 }
 
 pub spec fn Change.renamed(self, content: Content) -> Content {
-  if self is :recount(recount) { recount.renamed(content) } else { content }
+  if self is :recount(ranges) { ranges.renamed(content) } else { content }
 }
 
 spec fn Change.highest_pair(self) -> Int {
@@ -211,13 +212,13 @@ spec fn Change.highest_pair(self) -> Int {
 
 // The change is made whole here, where the code makes it a pair at a time.
 pub spec fn Change.is_made(self, before: Cable, after: Cable) -> Bool {
-  if self is :repair(items) { return repairs.is_made(before, after, items) }
+  if self is :repair(items) { return repair.is_made(before, after, items) }
 
   every pair: Int {
     after.carried(pair) == match self {
       :connect(lines, to) if @lays_on(pair) => Run.live(lines).carried(pair - to + 1)
       :move(from, to) if @lays_on(pair) => before.carried(from.first + pair - to)
-      :recount(recount) => recount.renamed(before.carried(pair))
+      :recount(ranges) => ranges.renamed(before.carried(pair))
       else => if @lifts(pair) or @clears(pair) { :dead } else { before.carried(pair) }
     }
   }
@@ -226,8 +227,8 @@ pub spec fn Change.is_made(self, before: Cable, after: Cable) -> Bool {
 // Whether a change has to be accepted as the job's next.
 pub spec fn Change.is_allowed(self, job: Job) -> Bool {
   cable = job.after
-  if self is :repair(items) { return repairs.is_allowed(job, items) }
-  if self is :recount(recount) { return jobs.allows_recount(cable, recount) }
+  if self is :repair(items) { return repair.is_allowed(job, items) }
+  if self is :recount(ranges) { return recount.is_allowed(cable, ranges) }
   if self is :move(from, to) and to == from.first { return false }
 
   @highest_pair() <= cable.size and every pair: Int {
@@ -243,8 +244,8 @@ pub spec fn Change.is_allowed(self, job: Job) -> Bool {
 // Whether the reason is true of the job, and is about a pair or a line that this change names.
 pub spec fn Change.is_stopped_by(self, reason: Refusal, job: Job) -> Bool {
   cable = job.after
-  if self is :repair(items) { return repairs.is_stopped_by(reason, job, items) }
-  if self is :recount(recount) { return reason.stops_recount(cable, recount) }
+  if self is :repair(items) { return repair.is_stopped_by(reason, job, items) }
+  if self is :recount(ranges) { return recount.is_stopped_by(reason, cable, ranges) }
 
   match reason {
     :past_the_end(size) => size == cable.size and @highest_pair() > size
@@ -265,7 +266,7 @@ spec fn Change.asks_for(self, step: Step, cable: Cable) -> Bool {
       Run.live(lines).carried(target - to + 1) == :live(line)
     (:move(from, to), :move(_, source, target)) =>
       @lifts(source) and target - to == source - from.first
-    (:repair(items), _) => repairs.asks_for(step, cable, items)
+    (:repair(items), _) => repair.asks_for(step, cable, items)
     (:clear(_), :untag(at)) => @clears(at)
     (:recount(asked), :recount(listed)) => listed.value == asked
     else => false
@@ -276,7 +277,7 @@ spec fn Change.step_count(self, cable: Cable) -> Int {
   match self {
     :cut(span) | :connect(FeederRange { numbers: span, .. }, _) | :move(span, _) | :clear(span) =>
       span.last - span.first + 1
-    :repair(items) => repairs.step_count(cable, items)
+    :repair(items) => repair.step_count(cable, items)
     :recount(_) => 1
   }
 }
@@ -289,7 +290,7 @@ pub spec fn Change.adds_steps(self, earlier: Job, job: Job) -> Bool {
 
 // Only a repair takes spares, and no change gives one back.
 pub spec fn Change.adds_spares(self, earlier: Job, job: Job) -> Bool {
-  if self is :repair(_) { return repairs.adds_spares(earlier, job) }
+  if self is :repair(_) { return repair.adds_spares(earlier, job) }
   job.taken_spares == earlier.taken_spares
 }
 
@@ -305,8 +306,8 @@ pub fn make(edit job: Job, change: Change) {
     :cut(from) => cut(edit job, from)
     :connect(lines, to) => connect(edit job, lines, to)
     :move(from, to) => move(edit job, from, to)
-    :repair(items) => repairs.repair(edit job, items)
+    :repair(items) => repair.make(edit job, items)
     :clear(pairs) => clear(edit job, pairs)
-    :recount(recount) => job.recount(recount)
+    :recount(ranges) => recount.make(edit job, ranges)
   }
 }

@@ -241,52 +241,13 @@ pub fn Job.untag(edit self, at: Positive) {
   @steps.push(:untag(at))
 }
 
-// A recount has to rename some line, and mustn't leave two with one name.
-pub spec fn allows_recount(cable: Cable, recount: Recount) -> Bool {
-  (any pair: Int { recount.renamed(cable.carried(pair)) != cable.carried(pair) })
-    and every a: Int, b: Int {
-      now = recount.renamed(cable.carried(a))
-      if now is :live(_) and now == recount.renamed(cable.carried(b)) { a == b }
-    }
-}
-
-// Whether this reason is true of the cable and the recount.
-pub spec fn Refusal.stops_recount(self, cable: Cable, recount: Recount) -> Bool {
-  match self {
-    :none_carried(lines) => lines == recount.from and every pair: Int {
-      if cable.carried(pair) is :live(line) { not lines.has(line) }
-    }
-    :same_range => recount.from == recount.to
-    :already_carried(pair, line) =>
-      cable.carried(pair) == :live(line) and cable.clashes_at(pair, recount)
-    else => false
-  }
-}
-
 pub fn Job.recount(edit self, recount: Recount) {
+  proved require every pair: Int { not @after.clashes_at(pair, recount) }
   claim @before == old @before
-  claim succeeds == allows_recount(old @after, recount)
-  claim if fails Refusal(reason) { reason.stops_recount(old @after, recount) }
-  claim if succeeds {
-    every pair: Int {
-      @after.carried(pair) == recount.renamed((old @after).carried(pair))
-    }
-  }
-
-  // This doesn't rely on `renamed`. No pair gains or loses a line or damage, and only a line in the
-  // old range gets another name, which is in the new range.
   claim every pair: Int {
-    (had, now) = ((old @after).carried(pair), @after.carried(pair))
-    if succeeds and had is :live(line) and recount.from.has(line) {
-      now is :live(renamed) and recount.to.has(renamed) and renamed != line
-    } else {
-      now == had
-    }
+    @after.carried(pair) == recount.renamed((old @after).carried(pair))
   }
 
-  if not @after.has_any_of(recount.from) { fail Refusal.none_carried(recount.from) }
-  if recount.from == recount.to { fail Refusal.same_range }
-  if @after.find_clash(recount) is some((pair, line)) { fail Refusal.already_carried(pair, line) }
   @after.recount(recount)
   @steps.push(:recount(Frozen.of(recount)))
 }

@@ -1,8 +1,8 @@
 // Reads a change's words, such as "move 10-12 to 51". Whether it suits a cable is decided later.
 import ./changes { Change }
+import ./changes/repair { Item }
 import ./labels
 import ./recounts { Recount }
-import ./repairs { Item }
 import ./runs { FeederRange }
 import ./spans { Positive, Span }
 

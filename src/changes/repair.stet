@@ -1,9 +1,9 @@
 // The repair change, which moves the lines on damaged pairs to spares of its own choosing. It works
 // on whole runs until it's sure to succeed, so naming a huge range costs nothing.
-import ./cables { Cable }
-import ./jobs { Job, Refusal, Step }
-import ./runs { Content, FeederPair, FeederRange }
-import ./spans { Positive, Span, is_rising, total_size }
+import ../cables { Cable }
+import ../jobs { Job, Refusal, Step }
+import ../runs { Content, FeederPair, FeederRange }
+import ../spans { Positive, Span, is_rising, total_size }
 
 // Some of the cable's pairs, by their own numbers or by the feeder pairs that they carry.
 pub type Item = pairs(Span) | lines(FeederRange)
@@ -359,7 +359,7 @@ fn tag_pairs(edit job: Job, pairs: [Positive]) {
 }
 
 // The moves are listed first, and leave dead every named pair that still needs its tag.
-pub fn repair(edit job: Job, items: [Item]) {
+pub fn make(edit job: Job, items: [Item]) {
   spec cable = old job.after
   spec start = (old job.steps).size
   claim never panics

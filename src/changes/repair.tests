@@ -1,6 +1,6 @@
-import ./labels
-import ./splices { RefusedChange }
-import ./wording
+import ../labels
+import ../splices { RefusedChange }
+import ../wording
 
 const largest = Int.max_value()
 
