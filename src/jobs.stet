@@ -128,6 +128,10 @@ pub fn Job.new(cable: Cable) -> Job {
   Job { before: cable, steps: [], after: cable, taken_spares: [] }
 }
 
+pub fn Job.check_fits(self, first: Positive, count: Positive) {
+  if count - 1 > @after.size - first { fail Refusal.past_the_end(@after.size) }
+}
+
 fn Job.line_to_lift(self, pair: Positive) -> FeederPair {
   match @after.content_of(pair) {
     :dead => fail Refusal.already_dead(pair)

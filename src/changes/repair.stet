@@ -1,7 +1,7 @@
 // The repair change, which moves the lines on damaged pairs to spares of its own choosing. It works
 // on whole runs until it's sure to succeed, so naming a huge range costs nothing.
 import ../cables { Cable }
-import ../jobs { Job, Refusal, Step }
+import ../jobs { Job, Refusal }
 import ../runs { Content, FeederPair, FeederRange }
 import ../spans { Positive, Span, is_rising, total_size }
 
@@ -49,9 +49,8 @@ spec fn spare_count(cable: Cable, items: [Item]) -> Int {
   range_list(1, cable.size + 1).count(pair => is_spare(cable, items, pair))
 }
 
-pub spec fn step_count(cable: Cable, items: [Item]) -> Int {
-  move_count(cable, items)
-    + range_list(1, cable.size + 1).count(pair => needs_tag(cable, items, pair))
+spec fn tag_count(cable: Cable, items: [Item]) -> Int {
+  range_list(1, cable.size + 1).count(pair => needs_tag(cable, items, pair))
 }
 
 // It's enough to have a spare for each line, however they're scattered.
@@ -109,12 +108,16 @@ pub spec fn adds_spares(earlier: Job, job: Job) -> Bool {
   }
 }
 
-pub spec fn asks_for(step: Step, cable: Cable, items: [Item]) -> Bool {
-  match step {
-    :move(_, from, to) => needs_move(cable, items, from) and is_spare(cable, items, to)
-    :tag(at) => needs_tag(cable, items, at)
-    else => false
-  }
+pub spec fn adds_steps(earlier: Job, job: Job, items: [Item]) -> Bool {
+  cable = earlier.after
+  job.extends(earlier, move_count(cable, items) + tag_count(cable, items))
+    and every at in earlier.steps.size..job.steps.size {
+      match job.steps[at] {
+        :move(_, from, to) => needs_move(cable, items, from) and is_spare(cable, items, to)
+        :tag(pair) => needs_tag(cable, items, pair)
+        else => false
+      }
+    }
 }
 
 // Marks the pairs that carry these lines in `cable`, where they may be scattered over many runs.
@@ -361,18 +364,13 @@ fn tag_pairs(edit job: Job, pairs: [Positive]) {
 // The moves are listed first, and leave dead every named pair that still needs its tag.
 pub fn make(edit job: Job, items: [Item]) {
   spec cable = old job.after
-  spec start = (old job.steps).size
   claim never panics
   claim job.before == old job.before
   claim succeeds == is_allowed(old job, items)
   claim if fails Refusal(reason) { is_stopped_by(reason, old job, items) }
   claim if succeeds { is_made(cable, job.after, items) }
+  claim if succeeds { adds_steps(old job, job, items) }
   claim if succeeds { adds_spares(old job, job) }
-  claim if succeeds {
-    job.steps.size == start + step_count(cable, items)
-      and job.steps[..start] == old job.steps
-      and every at in start..job.steps.size { asks_for(job.steps[at], cable, items) }
-  }
 
   marked = with_damage(job.after, items)
 
