@@ -4,6 +4,7 @@ import ../cables { Cable }
 import ../jobs { Job, Refusal }
 import ../runs { Content, FeederPair, FeederRange }
 import ../spans { Positive, Span, is_rising, total_size }
+import ../spares
 
 // Some of the cable's pairs, by their own numbers or by the feeder pairs that they carry.
 pub type Item = pairs(Span) | lines(FeederRange)
@@ -196,99 +197,6 @@ fn with_damage(cable: Cable, items: [Item]) -> Cable {
   marked
 }
 
-// The spares that have been `chosen`, in order. Those that remain are the dead pairs of `rest`,
-// which began as `marked`. It's never printed, so a chosen pair is just marked bad there too.
-type Spares { chosen: List<Positive>, rest: Cable, marked: ProofOnly<Cable> }
-  claim @are_from(@marked)
-
-spec fn dead_count(cable: Cable) -> Int {
-  range_list(1, cable.size + 1).count(pair => cable.carried(pair) is :dead)
-}
-
-// Whether these are the dead pairs of `marked`, and none has been chosen twice.
-spec fn Spares.are_from(self, marked: Cable) -> Bool {
-  @rest.size == marked.size
-    and @chosen.size + dead_count(@rest) == dead_count(marked)
-    and (every pair: Int {
-      if @rest.carried(pair) is :dead { marked.carried(pair) is :dead }
-    })
-    and every at, pair in @chosen {
-      pair <= marked.size
-        and marked.carried(pair) is :dead
-        and @rest.carried(pair) is not :dead
-        and every earlier in 0..at { @chosen[earlier] != pair }
-    }
-}
-
-proof fn marking_uses_up(before: Cable, after: Cable, used: Span, end: Int) {
-  require end >= 1
-  require every pair: Int {
-    if used.has(pair) {
-      before.carried(pair) is :dead and after.carried(pair) is :bad
-    } else {
-      after.carried(pair) == before.carried(pair)
-    }
-  }
-
-  claim range_list(1, end).count(pair => before.carried(pair) is :dead)
-    == range_list(1, end).count(pair => after.carried(pair) is :dead)
-      + max(min(end, used.last + 1) - used.first, 0)
-
-  if end > 1 { marking_uses_up(before, after, used, end - 1) }
-}
-
-fn Spares.choose(edit self, first: Positive, count: Positive) {
-  proved require @rest.has_room(first, count)
-  claim @chosen.size == (old @chosen).size + count and @marked == old @marked
-
-  used = Span { first, last: first + (count - 1) }
-  spans.push_pairs(edit @chosen, used)
-  @rest.mark_bad(used)
-  proof marking_uses_up(old @rest, @rest, used, @rest.size + 1)
-}
-
-// A group stays together if it can. Otherwise each of its lines takes the spare nearest to it.
-fn Spares.choose_for(edit self, group: Span) {
-  proved require @chosen.size + group.size() <= dead_count(@marked)
-  claim never panics
-  claim @chosen.size == (old @chosen).size + group.size() and @marked == old @marked
-
-  if @rest.nearest_room(group.first, group.size()) is some(first) {
-    @choose(first, group.size())
-    return
-  }
-
-  for done in 0..group.size() {
-    invariant @chosen.size == (old @chosen).size + done and @marked == old @marked
-
-    prove dead_count(@rest) > 0
-    prove any pair in range_list(1, @rest.size + 1) { @rest.has_room(pair, 1) }
-    spare = @rest.nearest_room(group.first + done, 1) else panic("the spares were counted")
-    @choose(spare, 1)
-  }
-}
-
-// Returns a spare for each line of each group, in order.
-fn choose_spares(marked: Cable, groups: [Span]) -> List<Positive> {
-  proved require total_size(groups) <= dead_count(marked)
-  claim never panics
-  claim result.size == total_size(groups)
-  claim every at, pair in result {
-    pair <= marked.size
-      and marked.carried(pair) is :dead
-      and every earlier in 0..at { result[earlier] != pair }
-  }
-
-  var spares = Spares { chosen: [], rest: marked, marked: proof_only(marked) }
-  for at, group in groups {
-    invariant spares.chosen.size == total_size(groups[..at]) and spares.marked == marked
-
-    spares.choose_for(group)
-  }
-
-  spares.chosen
-}
-
 // Whether the job has gone on from `start` by moving the lines on the first `count` sources.
 spec fn has_moved_to_spares(
   start: Job,
@@ -380,14 +288,14 @@ pub fn make(edit job: Job, items: [Item]) {
   available = spans.count_pairs(cables.compare(job.after, marked, was: :dead, now: :dead))
   prove needed == move_count(cable, items)
   prove available == spare_count(cable, items)
-  prove available == dead_count(marked)
+  prove available == spares.dead_count(marked)
   if needed > available { fail Refusal.too_few_spares(needed, available) }
 
   // An earlier repair's spare is never bad, but it's dead again if its line was moved or cut.
   damaged = groups + cables.compare(job.after, marked, was: :dead, now: :bad)
   if spans.lowest_shared(damaged, job.taken_spares) is some(pair) { fail Refusal.taken_spare(pair) }
 
-  move_lines(edit job, spans.pairs_in(groups), choose_spares(marked, groups))
+  move_lines(edit job, spans.pairs_in(groups), spares.choose(marked, groups))
   job.record_spares(cables.compare(marked, job.after, was: :dead, now: :live))
 
   untagged = cables.compare(job.after, marked, was: :dead, now: :bad)
