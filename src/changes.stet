@@ -6,7 +6,8 @@ import ./changes/connect
 import ./changes/cut
 import ./changes/move
 import ./changes/recount
-import ./changes/repair { Item }
+import ./changes/repair
+import ./damage { Item }
 import ./jobs { Job, Refusal }
 import ./recounts { Recount }
 import ./runs { Content, FeederRange }
@@ -110,7 +111,7 @@ pub spec fn Change.lays_on(self, pair: Int) -> Bool {
 pub spec fn Change.clears(self, pair: Int) -> Bool { self is :clear(pairs) and pairs.has(pair) }
 
 pub spec fn Change.reports_damage(self, pair: Int, content: Content) -> Bool {
-  self is :repair(items) and repair.names(items, pair, content)
+  self is :repair(items) and damage.names(items, pair, content)
 }
 
 pub spec fn Change.renamed(self, content: Content) -> Content {

@@ -1,6 +1,6 @@
 // Reads a change's words, such as "move 10-12 to 51". Whether it suits a cable is decided later.
 import ./changes { Change }
-import ./changes/repair { Item }
+import ./damage { Item }
 import ./labels
 import ./recounts { Recount }
 import ./runs { FeederRange }

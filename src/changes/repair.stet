@@ -1,91 +1,43 @@
-// The repair change, which moves the lines on damaged pairs to spares of its own choosing. It works
-// on whole runs until it's sure to succeed, so naming a huge range costs nothing.
+// The repair change, which moves the lines on damaged pairs to spares of its own choosing.
 import ../cables { Cable }
+import ../damage {
+  Item, is_spare, move_count, names, needs_move, needs_tag, spare_count, tag_count,
+}
 import ../jobs { Job, Refusal }
-import ../runs { Content, FeederPair, FeederRange }
-import ../spans { Positive, Span, is_rising, total_size }
+import ../runs { FeederPair }
+import ../spans { Positive, is_rising, total_size }
 import ../spares
 
-// Some of the cable's pairs, by their own numbers or by the feeder pairs that they carry.
-pub type Item = pairs(Span) | lines(FeederRange)
-
-spec fn Item.names(self, pair: Int, content: Content) -> Bool {
-  match self {
-    :pairs(pairs) => pairs.has(pair)
-    :lines(lines) => content is :live(line) and lines.has(line)
-  }
-}
-
-// Whether the items name a pair that carries this when the repair begins.
-pub spec fn names(items: [Item], pair: Int, content: Content) -> Bool {
-  items.any(item => item.names(pair, content))
-}
-
-spec fn Item.is_in(self, cable: Cable) -> Bool {
-  match self {
-    :pairs(pairs) => pairs.last <= cable.size
-    :lines(lines) => every number in lines.numbers.first..=lines.numbers.last {
-      cable.has(FeederPair { feeder: lines.feeder, number })
-    }
-  }
-}
-
-spec fn needs_move(cable: Cable, items: [Item], pair: Int) -> Bool {
-  names(items, pair, cable.carried(pair)) and cable.carried(pair) is :live(_)
-}
-
-spec fn needs_tag(cable: Cable, items: [Item], pair: Int) -> Bool {
-  names(items, pair, cable.carried(pair)) and cable.carried(pair) is not :bad
-}
-
-spec fn is_spare(cable: Cable, items: [Item], pair: Int) -> Bool {
-  not names(items, pair, cable.carried(pair)) and cable.carried(pair) is :dead
-}
-
-spec fn move_count(cable: Cable, items: [Item]) -> Int {
-  range_list(1, cable.size + 1).count(pair => needs_move(cable, items, pair))
-}
-
-spec fn spare_count(cable: Cable, items: [Item]) -> Int {
-  range_list(1, cable.size + 1).count(pair => is_spare(cable, items, pair))
-}
-
-spec fn tag_count(cable: Cable, items: [Item]) -> Int {
-  range_list(1, cable.size + 1).count(pair => needs_tag(cable, items, pair))
-}
-
 // It's enough to have a spare for each line, however they're scattered.
-spec fn is_possible(cable: Cable, items: [Item]) -> Bool {
-  items.all(item => item.is_in(cable)) and move_count(cable, items) <= spare_count(cable, items)
-}
-
-spec fn is_ruled_out_by(reason: Refusal, cable: Cable, items: [Item]) -> Bool {
-  match reason {
-    :past_the_end(size) =>
-      size == cable.size and items.any(item => item is :pairs(pairs) and pairs.last > size)
-    :not_carried(line) =>
-      not cable.has(line) and items.any(item => item is :lines(lines) and lines.has(line))
-    :too_few_spares(needed, available) => needed > available
-      and needed == move_count(cable, items)
-      and available == spare_count(cable, items)
-    else => false
-  }
+spec fn has_enough_spares(cable: Cable, items: [Item]) -> Bool {
+  move_count(cable, items) <= spare_count(cable, items)
 }
 
 spec fn names_taken_spare(job: Job, items: [Item], pair: Int) -> Bool {
   job.has_taken(pair) and names(items, pair, job.after.carried(pair))
 }
 
+// Unlike the other changes, a repair depends on the job so far, and not just on its cable.
 pub spec fn is_allowed(job: Job, items: [Item]) -> Bool {
-  is_possible(job.after, items) and every pair: Int { not names_taken_spare(job, items, pair) }
+  damage.is_in(job.after, items)
+    and has_enough_spares(job.after, items)
+    and every pair: Int { not names_taken_spare(job, items, pair) }
 }
 
-// A taken spare is only the reason if there's no other, and then it's the lowest that's named.
 pub spec fn is_stopped_by(reason: Refusal, job: Job, items: [Item]) -> Bool {
-  :taken_spare(lowest) = reason else return is_ruled_out_by(reason, job.after, items)
-  is_possible(job.after, items)
-    and names_taken_spare(job, items, lowest)
-    and every pair in 1..lowest { not names_taken_spare(job, items, pair) }
+  cable = job.after
+  match reason {
+    :past_the_end(_) | :not_carried(_) => damage.is_missing(reason, cable, items)
+    :too_few_spares(needed, available) => needed > available
+      and needed == move_count(cable, items)
+      and available == spare_count(cable, items)
+    // This is only the reason if there's no other, and then it gives the lowest such pair.
+    :taken_spare(lowest) => damage.is_in(cable, items)
+      and has_enough_spares(cable, items)
+      and names_taken_spare(job, items, lowest)
+      and every pair in 1..lowest { not names_taken_spare(job, items, pair) }
+    else => false
+  }
 }
 
 // Every named pair is bad, and of the others only spares have changed. No line is lost or gained.
@@ -119,82 +71,6 @@ pub spec fn adds_steps(earlier: Job, job: Job, items: [Item]) -> Bool {
         else => false
       }
     }
-}
-
-// Marks the pairs that carry these lines in `cable`, where they may be scattered over many runs.
-fn mark_lines(edit marked: Cable, cable: Cable, lines: FeederRange) {
-  proved require marked.size == cable.size
-  spec item = Item.lines(lines)
-  claim marked.size == cable.size
-  claim succeeds == item.is_in(cable)
-  claim if fails Refusal(reason) {
-    reason is :not_carried(line) and lines.has(line) and not cable.has(line)
-  }
-
-  claim if succeeds {
-    every pair: Int {
-      marked.carried(pair)
-        == if item.names(pair, cable.carried(pair)) { :bad } else { (old marked).carried(pair) }
-    }
-  }
-
-  var done = 0
-  while done < lines.size() {
-    invariant every pair: Int {
-      is_done = cable.carried(pair) is :live(found)
-        and found.feeder == lines.feeder
-        and 0 <= found.number - lines.numbers.first < done
-      marked.carried(pair) == if is_done { :bad } else { (old marked).carried(pair) }
-    }
-
-    line = lines.line_at(done)
-    run = cable.run_from(line) else fail Refusal.not_carried(line)
-    count = min(run.size(), lines.size() - done)
-    prove every number in line.number..line.number + count {
-      cable.has(FeederPair { feeder: lines.feeder, number })
-    } by {
-      prove cable.carried(run.first + number - line.number)
-        == :live(FeederPair { feeder: lines.feeder, number })
-    }
-
-    prove every pair: Int {
-      if cable.carried(pair) is :live(found)
-          and found.feeder == lines.feeder
-          and 0 <= found.number - line.number < count {
-        cable.carried(run.first + found.number - line.number) == cable.carried(pair)
-      }
-    }
-
-    marked.mark_bad(Span { first: run.first, last: run.first + (count - 1) })
-    done += count
-  }
-}
-
-spec fn is_marked(marked: Cable, cable: Cable, items: [Item]) -> Bool {
-  marked.size == cable.size and every pair: Int {
-    had = cable.carried(pair)
-    marked.carried(pair) == if names(items, pair, had) { :bad } else { had }
-  }
-}
-
-// Returns the cable with every named pair bad, so its dead pairs are the repair's spares.
-fn with_damage(cable: Cable, items: [Item]) -> Cable {
-  claim succeeds == items.all(item => item.is_in(cable))
-  claim if fails Refusal(reason) { is_ruled_out_by(reason, cable, items) }
-  claim if succeeds { is_marked(result, cable, items) }
-
-  var marked = cable
-  for item in items {
-    match item {
-      :pairs(pairs) => {
-        if pairs.last > cable.size { fail Refusal.past_the_end(cable.size) }
-        marked.mark_bad(pairs)
-      }
-      :lines(lines) => mark_lines(edit marked, cable, lines)
-    }
-  }
-
-  marked
 }
 
 // Whether the job has gone on from `start` by moving the lines on the first `count` sources.
@@ -280,7 +156,7 @@ pub fn make(edit job: Job, items: [Item]) {
   claim if succeeds { adds_steps(old job, job, items) }
   claim if succeeds { adds_spares(old job, job) }
 
-  marked = with_damage(job.after, items)
+  marked = damage.with_damage(job.after, items)
 
   // Both labels are merged, so each of these is a whole group.
   groups = cables.compare(job.after, marked, was: :live, now: :bad)
