@@ -207,16 +207,13 @@ pub fn Job.move(edit self, from: Positive, to: Positive) {
   @steps.push(:move(line, from, to))
 }
 
-pub fn Job.record_spares(edit self, taken: [Span]) {
-  proved require every pair: Int {
-    if covers(taken, pair) { @after.carried(pair) is :live(_) }
-  }
-
+pub fn Job.record_spare(edit self, spare: Positive) {
+  proved require @after.carried(spare) is :live(_)
   claim every pair: Int {
-    @has_taken(pair) == ((old self).has_taken(pair) or covers(taken, pair))
+    @has_taken(pair) == ((old self).has_taken(pair) or pair == spare)
   }
 
-  for span in taken { spans.add_span(edit @taken_spares, span) }
+  spans.add_span(edit @taken_spares, Span { first: spare, last: spare })
 }
 
 pub fn Job.tag(edit self, at: Positive) {

@@ -33,6 +33,7 @@ pub spec fn are_in_order(spans: [Span]) -> Bool {
 }
 
 // Adds a span to a list in no order. It joins one that it touches, which keeps the list short.
+// That one moves to the end, where the search begins, since the next is likely to touch it too.
 pub fn add_span(edit spans: List<Span>, span: Span) {
   claim every number: Int {
     covers(spans, number) == (covers(old spans, number) or span.has(number))
@@ -41,7 +42,8 @@ pub fn add_span(edit spans: List<Span>, span: Span) {
   at = spans.find_last_where(
     other => max(span.first, other.first) - 1 <= min(span.last, other.last)
   ) else return spans.push(span)
-  spans[at] = Span { first: min(span.first, spans[at].first), last: max(span.last, spans[at].last) }
+  touched = spans.remove(at)
+  spans.push(Span { first: min(span.first, touched.first), last: max(span.last, touched.last) })
 }
 
 // Returns the lowest number that both lists of spans cover. They needn't be in order.

@@ -87,6 +87,9 @@ spec fn has_moved_to_spares(
     and (every at in start.steps.size..job.steps.size {
       job.steps[at] is :move(_, from, to) and sources.has(from) and targets.has(to)
     })
+    and (every pair: Positive {
+      job.has_taken(pair) == (start.has_taken(pair) or targets[..count].has(pair))
+    })
     and (every line: FeederPair { job.after.has(line) == start.after.has(line) })
     and every pair: Positive {
       if sources[..count].has(pair) {
@@ -99,7 +102,7 @@ spec fn has_moved_to_spares(
     }
 }
 
-fn move_lines(edit job: Job, sources: [Positive], targets: [Positive]) {
+fn move_to_spares(edit job: Job, sources: [Positive], targets: [Positive]) {
   proved require sources.size == targets.size and is_rising(sources)
   proved require every pair in sources { job.after.carried(pair) is :live(_) }
   proved require every at, pair in targets {
@@ -115,6 +118,7 @@ fn move_lines(edit job: Job, sources: [Positive], targets: [Positive]) {
     invariant has_moved_to_spares(old job, job, sources, targets, at)
 
     job.move(from, targets[at])
+    job.record_spare(targets[at])
   }
 }
 
@@ -171,8 +175,7 @@ pub fn make(edit job: Job, items: [Item]) {
   damaged = groups + cables.compare(job.after, marked, was: :dead, now: :bad)
   if spans.lowest_shared(damaged, job.taken_spares) is some(pair) { fail Refusal.taken_spare(pair) }
 
-  move_lines(edit job, spans.pairs_in(groups), spares.choose(marked, groups))
-  job.record_spares(cables.compare(marked, job.after, was: :dead, now: :live))
+  move_to_spares(edit job, spans.pairs_in(groups), spares.choose(marked, groups))
 
   untagged = cables.compare(job.after, marked, was: :dead, now: :bad)
   prove every pair in 1..=cable.size {
