@@ -441,13 +441,13 @@ fn Bookmark.take_run(edit self, cable: Cable) {
   self = Bookmark { taken: @taken + 1, end: @end + run.size(), kind: run.kind() }
 }
 
-pub spec fn has_kinds(before: Cable, after: Cable, was: Kind, now: Kind, pair: Int) -> Bool {
-  before.carried(pair).kind() == was and after.carried(pair).kind() == now
+pub spec fn has_kinds(before: Cable, after: Cable, was: [Kind], now: Kind, pair: Int) -> Bool {
+  was.has(before.carried(pair).kind()) and after.carried(pair).kind() == now
 }
 
-// Returns the pairs that are of the kind `was` in one cable and `now` in the other, lowest first. A
-// span ends where a run of either label does.
-pub fn compare(before: Cable, after: Cable, was: Kind, now: Kind) -> List<Span> {
+// Returns the pairs whose kind is among `was` in one cable and is `now` in the other, lowest first.
+// A span ends where a run of either label does.
+pub fn compare(before: Cable, after: Cable, was: [Kind], now: Kind) -> List<Span> {
   require before.size == after.size
   claim never panics
   claim are_in_order(result)
@@ -469,7 +469,7 @@ pub fn compare(before: Cable, after: Cable, was: Kind, now: Kind) -> List<Span> 
     if in_before.end == passed { in_before.take_run(before) }
     if in_after.end == passed { in_after.take_run(after) }
     span = Span { first: passed + 1, last: min(in_before.end, in_after.end) }
-    if in_before.kind == was and in_after.kind == now { found.push(span) }
+    if was.has(in_before.kind) and in_after.kind == now { found.push(span) }
     passed = span.last
   }
 

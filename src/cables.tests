@@ -100,9 +100,11 @@ test "the nearest room is measured to its first pair, and the lower wins a tie" 
 test "comparing two cables splits their pairs at the ends of either's runs" {
   before = cable_of(10, "DEAD,3;7,1-3;8,1-3;DEAD,1")
   after = cable_of(10, "DEAD,1;BAD,1;DEAD,1;7,1;BAD,4;8,3;DEAD,1")
-  expect compare(before, after, was: :live, now: :bad) == [span(5, 6), span(7, 8)]
-  expect compare(before, after, was: :dead, now: :dead) == [span(1, 1), span(3, 3), span(10, 10)]
-  expect compare(before, after, was: :bad, now: :bad).is_empty()
+  expect compare(before, after, was: [:live], now: :bad) == [span(5, 6), span(7, 8)]
+  expect compare(before, after, was: [:live, :dead], now: :bad)
+    == [span(2, 2), span(5, 6), span(7, 8)]
+  expect compare(before, after, was: [:dead], now: :dead) == [span(1, 1), span(3, 3), span(10, 10)]
+  expect compare(before, after, was: [:bad], now: :bad).is_empty()
 }
 
 test "a recount can split a run, reach over several and let them merge" {

@@ -3,7 +3,8 @@
 import ./cables { Cable }
 import ./jobs { Refusal }
 import ./runs { Content, FeederPair, FeederRange }
-import ./spans { Span }
+import ./spans { Span, are_in_order, covers, total_size }
+import ./spares
 
 // Some of the cable's pairs, by their own numbers or by the feeder pairs that they carry.
 pub type Item = pairs(Span) | lines(FeederRange)
@@ -122,8 +123,8 @@ spec fn is_marked(marked: Cable, cable: Cable, items: [Item]) -> Bool {
   }
 }
 
-// Returns the cable with every named pair bad, so its dead pairs are the repair's spares.
-pub fn with_damage(cable: Cable, items: [Item]) -> Cable {
+// Returns the cable with every named pair bad.
+fn with_damage(cable: Cable, items: [Item]) -> Cable {
   claim succeeds == is_in(cable, items)
   claim if fails Refusal(reason) { is_missing(reason, cable, items) }
   claim if succeeds { is_marked(result, cable, items) }
@@ -140,4 +141,51 @@ pub fn with_damage(cable: Cable, items: [Item]) -> Cable {
   }
 
   marked
+}
+
+// What a repair has to do, and what it has to do it with.
+pub data Survey {
+  marked: Cable,       // The cable with every named pair bad, so its dead pairs are the spares.
+  groups: List<Span>,  // The named pairs that carry lines, with a span for each group.
+  to_tag: List<Span>,  // The named pairs that aren't bad yet.
+  spares_needed: Int,
+  spares_available: Int,
+}
+
+pub fn survey(cable: Cable, items: [Item]) -> Survey {
+  claim never panics
+  claim succeeds == is_in(cable, items)
+  claim if fails Refusal(reason) { is_missing(reason, cable, items) }
+  claim if succeeds { is_marked(result.marked, cable, items) }
+  claim if succeeds {
+    are_in_order(result.groups)
+      and result.spares_needed == total_size(result.groups) == move_count(cable, items)
+      and every pair: Int {
+        covers(result.groups, pair) == needs_move(cable, items, pair)
+      }
+  }
+
+  claim if succeeds {
+    are_in_order(result.to_tag)
+      and total_size(result.to_tag) == tag_count(cable, items)
+      and every pair: Int { covers(result.to_tag, pair) == needs_tag(cable, items, pair) }
+  }
+
+  claim if succeeds {
+    result.spares_available == spare_count(cable, items) == spares.dead_count(result.marked)
+  }
+
+  marked = with_damage(cable, items)
+
+  // Both labels are merged, so each of these spans is a whole group.
+  groups = cables.compare(cable, marked, was: [:live], now: :bad)
+  to_tag = cables.compare(cable, marked, was: [:live, :dead], now: :bad)
+  spare_pairs = cables.compare(cable, marked, was: [:dead], now: :dead)
+  Survey {
+    spares_needed: spans.count_pairs(groups),
+    spares_available: spans.count_pairs(spare_pairs),
+    marked,
+    groups,
+    to_tag,
+  }
 }

@@ -5,7 +5,7 @@ import ../damage {
 }
 import ../jobs { Job, Refusal }
 import ../runs { FeederPair }
-import ../spans { Positive, is_rising, total_size }
+import ../spans { Positive, is_rising }
 import ../spares
 
 // It's enough to have a spare for each line, however they're scattered.
@@ -71,6 +71,34 @@ pub spec fn adds_steps(earlier: Job, job: Job, items: [Item]) -> Bool {
         else => false
       }
     }
+}
+
+pub fn make(edit job: Job, items: [Item]) {
+  claim never panics
+  claim job.before == old job.before
+  claim succeeds == is_allowed(old job, items)
+  claim if fails Refusal(reason) { is_stopped_by(reason, old job, items) }
+  claim if succeeds { is_made(old job.after, job.after, items) }
+  claim if succeeds { adds_steps(old job, job, items) }
+  claim if succeeds { adds_spares(old job, job) }
+
+  survey = damage.survey(job.after, items)
+  if survey.spares_needed > survey.spares_available {
+    fail Refusal.too_few_spares(survey.spares_needed, survey.spares_available)
+  }
+
+  // An earlier repair's spare is never bad, so any that's named is among the pairs to tag.
+  if spans.lowest_shared(survey.to_tag, job.taken_spares) is some(pair) {
+    fail Refusal.taken_spare(pair)
+  }
+
+  // The moves come first, since only a dead pair can be tagged.
+  move_to_spares(
+    edit job,
+    spans.pairs_in(survey.groups),
+    spares.choose(survey.marked, survey.groups),
+  )
+  tag_pairs(edit job, spans.pairs_in(survey.to_tag))
 }
 
 // Whether the job has gone on from `start` by moving the lines on the first `count` sources.
@@ -147,42 +175,4 @@ fn tag_pairs(edit job: Job, pairs: [Positive]) {
 
     job.tag(pair)
   }
-}
-
-// The moves are listed first, and leave dead every named pair that still needs its tag.
-pub fn make(edit job: Job, items: [Item]) {
-  spec cable = old job.after
-  claim never panics
-  claim job.before == old job.before
-  claim succeeds == is_allowed(old job, items)
-  claim if fails Refusal(reason) { is_stopped_by(reason, old job, items) }
-  claim if succeeds { is_made(cable, job.after, items) }
-  claim if succeeds { adds_steps(old job, job, items) }
-  claim if succeeds { adds_spares(old job, job) }
-
-  marked = damage.with_damage(job.after, items)
-
-  // Both labels are merged, so each of these is a whole group.
-  groups = cables.compare(job.after, marked, was: :live, now: :bad)
-  needed = spans.count_pairs(groups)
-  available = spans.count_pairs(cables.compare(job.after, marked, was: :dead, now: :dead))
-  prove needed == move_count(cable, items)
-  prove available == spare_count(cable, items)
-  prove available == spares.dead_count(marked)
-  if needed > available { fail Refusal.too_few_spares(needed, available) }
-
-  // An earlier repair's spare is never bad, but it's dead again if its line was moved or cut.
-  damaged = groups + cables.compare(job.after, marked, was: :dead, now: :bad)
-  if spans.lowest_shared(damaged, job.taken_spares) is some(pair) { fail Refusal.taken_spare(pair) }
-
-  move_to_spares(edit job, spans.pairs_in(groups), spares.choose(marked, groups))
-
-  untagged = cables.compare(job.after, marked, was: :dead, now: :bad)
-  prove every pair in 1..=cable.size {
-    cables.has_kinds(job.after, marked, :dead, :bad, pair) == needs_tag(cable, items, pair)
-  }
-
-  prove total_size(untagged)
-    == range_list(1, cable.size + 1).count(pair => needs_tag(cable, items, pair))
-  tag_pairs(edit job, spans.pairs_in(untagged))
 }
