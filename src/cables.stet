@@ -469,7 +469,11 @@ pub fn compare(before: Cable, after: Cable, was: [Kind], now: Kind) -> List<Span
     if in_before.end == passed { in_before.take_run(before) }
     if in_after.end == passed { in_after.take_run(after) }
     span = Span { first: passed + 1, last: min(in_before.end, in_after.end) }
-    if was.has(in_before.kind) and in_after.kind == now { found.push(span) }
+    is_wanted = in_after.kind == now and was.has(in_before.kind)
+    prove range_list(passed + 1, span.last + 1)
+        .count(pair => has_kinds(before, after, was, now, pair))
+      == if is_wanted { span.last - passed } else { 0 }
+    if is_wanted { found.push(span) }
     passed = span.last
   }
 

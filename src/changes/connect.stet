@@ -66,9 +66,17 @@ pub fn make(edit job: Job, lines: FeederRange, to: Positive) {
 
   job.check_fits(to, lines.size())
   for done in 0..lines.size() {
-    // There's a step for each line so far. The prover is slow to find this by itself.
-    invariant job.steps.size == (old job.steps).size + done
+    invariant job.extends(old job, done)
       and every at in (old job.steps).size..job.steps.size { asks_for(job.steps[at], lines, to) }
+
+    invariant every pair: Int {
+      had = (old job.after).carried(pair)
+      if 0 <= pair - to < done {
+        had is :dead and job.after.carried(pair) == content_for(pair, lines, to)
+      } else {
+        job.after.carried(pair) == had
+      }
+    }
 
     invariant every pair: Int {
       if (old job.after).carried(pair) is :live(line) and line.feeder == lines.feeder {

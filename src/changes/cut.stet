@@ -38,5 +38,20 @@ pub fn make(edit job: Job, from: Span) {
   claim if succeeds { adds_steps(old job, job, from) }
 
   job.check_fits(from.first, from.size())
-  for done in 0..from.size() { job.cut(from.first + done) }
+  for done in 0..from.size() {
+    invariant job.extends(old job, done) and every at in (old job.steps).size..job.steps.size {
+      job.steps[at] is :cut(_, source) and from.has(source)
+    }
+
+    invariant every pair: Int {
+      had = (old job.after).carried(pair)
+      if 0 <= pair - from.first < done {
+        had is :live(_) and job.after.carried(pair) is :dead
+      } else {
+        job.after.carried(pair) == had
+      }
+    }
+
+    job.cut(from.first + done)
+  }
 }
