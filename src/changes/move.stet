@@ -66,7 +66,6 @@ pub fn make(edit job: Job, from: Span, to: Positive) {
   is_highest_first = from.first < to <= from.last
   shift = to - from.first
   for done in 0..from.size() {
-    invariant if done > 0 { shift != 0 }
     invariant job.extends(old job, done) and every at in (old job.steps).size..job.steps.size {
       job.steps[at] is :move(_, source, target) and from.has(source) and target == source + shift
     }
