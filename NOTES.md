@@ -38,7 +38,7 @@
 - A repair's items are checked in the order they're written, and before its spares are counted. The
   first at fault gives the reason. For a feeder range, that's its lowest pair that the cable lacks.
 - `DEAD,3` or `BAD,3` as a repair's item is bad wording, and so is a feeder pair in a `clear`.
-- A recount renames all of its lines at once, so its ranges may overlap, as in `recount 7,1-25 as 7,2`.
+- A recount renames all of its lines at once, so `recount 7,1-25 as 7,2` doesn't clash with itself.
   The cable may also already have a new number whose old one it doesn't carry, since that's skipped.
 - A recount's whole new range has to fit in a label, even if the pairs at its end are skipped.
 - A recount of a range to itself, in a cable that carries none of it, is refused as not carried.

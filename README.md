@@ -1,15 +1,28 @@
 # paircount
 
-Decodes the count label on a telephone cable into wire colors and feeder pairs, and rewrites the
-label when a crew splices around damage or a count is thrown to another feeder. Build it with
-`stet build -o paircount`.
+`paircount` is a command for the crews who repair telephone cables. It reads a cable's count label, and
+says which colored wires carry a given line. When a crew splices around damage, it writes the cable's
+new label and a work list. Build it with `stet build -o paircount`.
 
-A label such as `12,101-150;DEAD,25;7,1-25` lists what the cable's pairs carry, in order: pairs 101
-to 150 of feeder 12, then 25 dead pairs, then pairs 1 to 25 of feeder 7. Put it in quotes, and give
-the cable's size, which its runs have to add up to. `BAD,3` is three damaged pairs, which carry
-nothing and aren't spares. DEAD and BAD are the only names that a feeder can't have.
+## Cables and labels
+Each telephone line runs on a *pair* of wires. A cable's pairs are wrapped in *bundles* of 25, and a
+crew finds a pair by the color of its bundle and the colors of its wires. In a large cable the bundles'
+colors repeat, so each set of bundles has an outer wrap too, which makes it a *super-bundle*.
+
+A cable gets its lines from *feeders*, which are the cables upstream of it, nearer the exchange. A line
+is known by its *feeder pair*, such as `12,117` for pair 117 of feeder 12.
+
+A label such as `12,101-150;DEAD,25;7,1-25` lists what the cable's pairs carry, in order. This one has
+three *runs*: pairs 101 to 150 of feeder 12, then 25 dead pairs that carry nothing, then pairs 1 to 25
+of feeder 7. A dead pair can be a *spare*, which takes over the line of a damaged one. `BAD,3` is three
+damaged pairs, which carry nothing and aren't spares. DEAD and BAD are the only names that a feeder
+can't have.
+
+Every command takes a label, in quotes, and the cable's size, which the runs have to add up to.
 
 ## Finding a pair
+`find` says where one feeder pair is, and `show` lists every pair in the cable.
+
     $ ./paircount find --size 100 '12,101-150;DEAD,25;7,1-25' 12,117
     12,117 is on pair 17: bundle 1 (White/Blue), wires Yellow/Orange
 
@@ -22,6 +35,8 @@ nothing and aren't spares. DEAD and BAD are the only names that a feeder can't h
       3  White/Green    DEAD
 
 ## Splicing
+`splice` takes one or more changes, each in quotes. It prints the new label, and the steps to follow.
+
     $ ./paircount splice --size 100 '12,101-150;DEAD,25;7,1-25' 'move 10-11 to 51' 'cut 100'
     Old label: 12,101-150;DEAD,25;7,1-25
     New label: 12,101-109;DEAD,2;12,112-150;12,110-111;DEAD,23;7,1-24;DEAD,1
@@ -59,6 +74,9 @@ Changes are made in order. One is refused, and only the reason is printed, if it
 - run past the cable's end
 
 ## Repairing
+A `repair` names damaged pairs. The program picks a spare for each of their lines, and lists the
+damaged pairs to tag.
+
     $ ./paircount splice --size 100 '12,101-150;DEAD,25;7,1-25' 'repair 12,110 51'
     Old label: 12,101-150;DEAD,25;7,1-25
     New label: 12,101-109;BAD,1;12,111-150;BAD,1;12,110-110;DEAD,23;7,1-25
@@ -75,6 +93,9 @@ Changes are made in order. One is refused, and only the reason is printed, if it
 **`repair` trusts DEAD pairs.** It's the only change that puts a line on a pair that you didn't name,
 and it may take any DEAD one. So if an old label shows damage as DEAD, name those pairs too, as pair
 51 is named above. Name all of the damage in one repair, since it can't see what a later one names.
+
+**A repair may take a pair that was just cut as a spare.** In the cable above, `'cut 10' 'repair 11'`
+moves a line onto pair 10. So name damage in a `repair`, and don't just cut it.
 
 **An item with a comma is always a feeder pair.** In the cable above, `repair 7,12` tags pair 87, which
 carries pair 12 of feeder 7. For the cable's pairs 7 and 12, write `repair 7 12`. For its pair 1200,
@@ -96,6 +117,9 @@ be repaired. **A report that's repeated in a later splice can't be noticed,** si
 show which pairs were spares. Giving `repair 12,110` again with the new label tags a good pair.
 
 ## Recounting
+Lines are *thrown* when a crew upstream switches them to other feeder pairs. No wires move in this
+cable, but its label goes out of date, and a `recount` gives those lines their new names.
+
     $ ./paircount splice --size 10 '12,103-105;DEAD,1;12,107-110;7,1-2' 'recount 12,101-200 as 14,1'
     Old label: 12,103-105;DEAD,1;12,107-110;7,1-2
     New label: 14,3-5;DEAD,1;14,7-10;7,1-2
@@ -106,6 +130,10 @@ show which pairs were spares. Giving `repair 12,110` again with the new label ta
 Feeder pairs that this cable doesn't carry are skipped, along with their new numbers, so the same
 change can be given for each cable downstream of a throw. The new range may be written in full, and
 may be on the same feeder. Later changes and their steps know the lines by their new names.
+
+**A recount whose ranges overlap shifts the numbers again if it's given twice.** `recount 7,1-100 as 7,26`
+turns `7,1-25` into `7,26-50`, and that into `7,51-75`. A label doesn't show that it's been recounted,
+so keep track of the cables that you've done.
 
 ## Colors
 The standard 25-pair code is built in. For another, copy
@@ -126,6 +154,9 @@ of the list is shown as "color not in the table".
 **These rules don't catch all damage to a table.** A stray line of plain words, such as `binder colors`,
 still counts as a color, and a missing line may go unseen. Either shifts the colors after it.
 
+**A mistyped heading, such as `super bundles`, counts as a color** unless it begins with `[`. The colors
+under it then join the section above, which can give a bundle the wrong color.
+
 ## Exit codes
 0 is success. 1 means that the cable doesn't carry the feeder pair, or a change was refused. 2 is a
 mistake in the label, a change's wording, the color table or the options. 3 means that output was lost.
@@ -134,40 +165,22 @@ If the output's reader stops early, as `head` does, the tool ends quietly with 1
 ## What's proved, and what's tested
 The proofs cover what the program works out after it has read your input, and before it prints the
 answer. These are proved for every cable:
-- A label's runs are accepted exactly when they add up to the cable's size and repeat no live feeder
-  pair. Both still hold after any splice.
-- Neighboring runs merge exactly when both are DEAD, both are BAD or they continue one feeder's
-  numbering, and a merge never changes what a pair carries.
-- Looking up a feeder pair gives the pair that carries it, and finds nothing only if none does.
-- A pair gets the super-bundle, bundle and wire colors that the table lists for its position. It has
-  a super-bundle exactly when the cable has more bundles than the table has bundle colors.
-- A table is found too short exactly when it has no super-bundle color, and fewer bundle colors than
-  the cable has bundles. No command gives a location from such a table.
-- No two pairs in a cable get the same super-bundle, bundle colors and wire colors. This goes only by
-  the colors' names. Nothing checks that a crew can tell `Gray` from `Grey`, or `Red/Blue` from
-  `Blue/Red`.
-- A splice is refused exactly when one of its changes would do something in the list under
-  "Splicing". The first such change is blamed, for a reason that's true once the earlier changes
-  have been made.
-- Working out a splice always ends, and can't crash unless memory runs out.
-- A repair is refused for lack of spares only if it has fewer than it has lines to move, however
-  they're scattered. The two numbers in that refusal are right.
-- An accepted splice makes every change in order, as the table of changes says, and does nothing else.
-- A working line stays on its pair unless a change cuts, moves or repairs that pair, and only a
-  recount changes its name. Only a repair puts a line on a pair that the change doesn't name.
-- A BAD pair stays BAD, and no step touches it, until a change clears it.
-- A repair leaves every pair that it names BAD, and tags no other. It loses no line, moves only those
-  on the pairs that it names, and puts them only on spares.
-- No step tags a pair after a repair in the same splice has taken it as a spare. A repair is refused
-  for naming such a pair only if it has no other fault, and the refusal gives the lowest one.
-- A recount leaves every line on its pair, and renames just those in the old range, each to the same
-  place in the new range. It leaves DEAD and BAD pairs as they were.
-- The work list takes the changes in turn. It has one step for each line that's cut, connected or
-  moved, each pair that's tagged or cleared, and each recount. A recount's step has both ranges in
-  full. No step touches a pair that its change doesn't name, apart from a repair's spares.
-- Following the steps in order leaves the cable as the new label says. Each step finds its line where
-  it says, connects only to a DEAD pair, tags only a DEAD pair, and never brings in a feeder pair
-  that's already there or gives two lines one name.
+- **Labels.** A label's runs are accepted exactly when they add up to the cable's size and repeat no
+  feeder pair, and both still hold after a splice. Neighboring runs merge exactly when both are DEAD,
+  both are BAD or they continue one feeder's numbering, which never changes what a pair carries.
+- **Locations.** A feeder pair is found on the pair that carries it, if any does. Each pair gets the
+  colors that the table lists for its position, and no location comes from a table that has too few.
+  No two pairs get the same super-bundle, bundle colors and wire colors. That goes only by the colors'
+  names, so nothing checks that a crew can tell `Gray` from `Grey`, or `Red/Blue` from `Blue/Red`.
+- **Refusals.** A splice is refused exactly when a change would do something in the list under
+  "Splicing". The first such change is blamed, for a reason that's true when its turn comes.
+- **Changes.** An accepted splice makes every change in order, as the table under "Splicing" says, and
+  does nothing else. So a repair loses no line, and a BAD pair stays BAD until it's cleared.
+- **Work lists.** Following the steps in order leaves the cable as the new label says. Each step finds
+  its line where it says, connects to or tags only a DEAD pair, and never gives two lines one name.
+  None touches a pair that its change doesn't name, apart from a repair's spares, or tags a pair after
+  a repair in the same splice has taken it as a spare.
+- **Finishing.** Working out a splice always ends, and can't crash unless memory runs out.
 
 These are only tested:
 - Reading labels, changes and color tables. That includes seeing that `07` and `7` are one feeder,
@@ -185,9 +198,26 @@ These are only tested:
 The tests run all three commands on generated cables of up to 4,200 pairs, with the built-in colors
 and with other tables, and compare them with a plain model. Their splices cross the edges of bundles
 and super-bundles. A model crew follows each printed work list, and picks out each pair by its
-printed colors. Repairs are also compared with the model step by step, in small, crowded cables.
-Recounts, and series of repairs, are compared with it in those cables too, mixed with other changes.
+printed colors. Each repair is also compared with the model step by step. Recounts, and series of
+repairs, are compared with it in small, crowded cables, mixed with other changes.
 
 The proofs assume that a recount's two ranges are the same length, and that a color table has 25
 pairs, at least one bundle and no color twice in a section. The program checks those as it runs. It
 also checks any arithmetic or index that isn't proved safe, and stops if one is out of range.
+
+## Working on the code
+Check a change with `stet prove --thorough`, and then `stet test --thorough --scripts`.
+[NOTES.md](NOTES.md) has the rules that must always hold. A module's own tests are beside it in src/,
+and the scripts in test/ run the built program.
+
+| In src/ | Its job |
+|-|-|
+| main, reports | Read the command line, and print the answers. |
+| labels, wording | Read and write labels, and read changes. |
+| colors | Read a color table, and give each pair its colors. |
+| spans, runs, recounts, cables | Hold what each of a cable's pairs carries, and rewrite it. |
+| jobs | Keep a work list and its cable in step. |
+| splices, changes, changes/ | Plan a splice. Each of the six changes has its rules in changes/. |
+| damage, spares | Find the pairs that a repair names, and choose its spares. |
+| main.tests, end_to_end/ | Test the whole command, by worked cases and against the model. |
+| testing/ | Hold the model, its crew, the generators and the helpers that tests share. |
