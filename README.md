@@ -169,9 +169,10 @@ answer. These are proved for every cable:
   feeder pair, and both still hold after a splice. Neighboring runs merge exactly when both are DEAD,
   both are BAD or they continue one feeder's numbering, which never changes what a pair carries.
 - **Locations.** A feeder pair is found on the pair that carries it, if any does. Each pair gets the
-  colors that the table lists for its position, and no location comes from a table that has too few.
-  No two pairs get the same super-bundle, bundle colors and wire colors. That goes only by the colors'
-  names, so nothing checks that a crew can tell `Gray` from `Grey`, or `Red/Blue` from `Blue/Red`.
+  colors that the table lists for its position. No location comes from a table that has too few bundle
+  colors and no super-bundle color. No two pairs get the same super-bundle, bundle colors and wire
+  colors. That goes only by the colors' names, so nothing checks that a crew can tell `Gray` from
+  `Grey`, or `Red/Blue` from `Blue/Red`.
 - **Refusals.** A splice is refused exactly when a change would do something in the list under
   "Splicing". The first such change is blamed, for a reason that's true when its turn comes.
 - **Changes.** An accepted splice makes every change in order, as the table under "Splicing" says, and

@@ -1,4 +1,5 @@
-// A recount, which gives a range of feeder pairs new names when their count is thrown upstream.
+// A recount's two ranges, and how old names map to new ones. When a splice may make one is decided
+// in changes/recount.stet.
 import ./runs { Content, FeederPair, FeederRange }
 import ./spans { Span }
 
